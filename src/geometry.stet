@@ -1,0 +1,52 @@
+// Points and quadrilaterals. All arithmetic is on whole nanometers, in integers of any size, so
+// nothing here rounds or overflows.
+import big { Integer }
+
+// Millimeters. Six places hold a sixty-fourth of an inch exactly, and make a unit one nanometer.
+pub type Length = Decimal(6)
+
+// A position as the user gives it.
+pub data Point { x: Length, y: Length }
+
+// A position or an offset in nanometers.
+pub data Vertex { x: Integer, y: Integer }
+
+// The corners are named for the sketch's, and listed in order around it.
+pub table Corner | label: Str     | previous: Corner | next: Corner  | opposite: Corner {
+  top_left       | "top-left"     | :bottom_left     | :top_right    | :bottom_right
+  top_right      | "top-right"    | :top_left        | :bottom_right | :bottom_left
+  bottom_right   | "bottom-right" | :top_right       | :bottom_left  | :top_left
+  bottom_left    | "bottom-left"  | :bottom_right    | :top_left     | :top_right
+}
+
+pub data Quad { top_left: Vertex, top_right: Vertex, bottom_right: Vertex, bottom_left: Vertex }
+
+pub fn Point.vertex(self) -> Vertex {
+  Vertex { x: Integer.from_int(@x.units), y: Integer.from_int(@y.units) }
+}
+
+pub fn Vertex.minus(self, other: Vertex) -> Vertex {
+  Vertex { x: @x.sub(other.x), y: @y.sub(other.y) }
+}
+
+pub fn Vertex.squared_length(self) -> Integer { @x.mul(@x).add(@y.mul(@y)) }
+
+pub fn Quad.at(self, corner: Corner) -> read Vertex {
+  match corner {
+    :top_left => @top_left
+    :top_right => @top_right
+    :bottom_right => @bottom_right
+    :bottom_left => @bottom_left
+  }
+}
+
+// The edge that leads from this corner to the next.
+pub fn Quad.edge(self, corner: Corner) -> Vertex { @at(corner.next).minus(@at(corner)) }
+
+// Twice the area of the triangle that a corner makes with its neighbors. The sign says which way
+// the outline turns there.
+pub fn Quad.turn(self, corner: Corner) -> Integer {
+  arriving = @edge(corner.previous)
+  leaving = @edge(corner)
+  arriving.x.mul(leaving.y).sub(arriving.y.mul(leaving.x))
+}

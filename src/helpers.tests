@@ -1,0 +1,15 @@
+import ./geometry { Length, Point, Quad }
+
+// Takes each corner's x and y in whole millimeters, from the top left around to the bottom left.
+pub fn quad(coordinates: [Int; 8]) -> Quad {
+  corners = [0, 2, 4, 6].map(at => {
+    Point { x: Length(coordinates[at]), y: Length(coordinates[at + 1]) }.vertex()
+  })
+
+  Quad {
+    top_left: corners[0],
+    top_right: corners[1],
+    bottom_right: corners[2],
+    bottom_left: corners[3],
+  }
+}
