@@ -5,8 +5,13 @@ import big { Integer }
 // Millimeters. Six places hold a sixty-fourth of an inch exactly, and make a unit one nanometer.
 pub type Length = Decimal(6)
 
+pub type Positive = Length where it > 0
+
 // A position as the user gives it.
 pub data Point { x: Length, y: Length }
+
+// Positions on the sketch are measured right and down from its top-left corner.
+pub data Sketch { width: Positive, height: Positive }
 
 // A position or an offset in nanometers.
 pub data Vertex { x: Integer, y: Integer }
@@ -20,6 +25,10 @@ pub table Corner | label: Str     | previous: Corner | next: Corner  | opposite:
 }
 
 pub data Quad { top_left: Vertex, top_right: Vertex, bottom_right: Vertex, bottom_left: Vertex }
+
+pub fn Sketch.contains(self, point: Point) -> Bool {
+  0 <= point.x <= @width and 0 <= point.y <= @height
+}
 
 pub fn Point.vertex(self) -> Vertex {
   Vertex { x: Integer.from_int(@x.units), y: Integer.from_int(@y.units) }
