@@ -5,13 +5,42 @@ import big { Integer }
 // Millimeters. Six places hold a sixty-fourth of an inch exactly, and make a unit one nanometer.
 pub type Length = Decimal(6)
 
-pub type Positive = Length where it > 0
+pub type Positive = Length where it > 0, "has to be more than 0"
 
 // A position as the user gives it.
 pub data Point { x: Length, y: Length }
 
+pub Point is Shown {
+  fn text(self) -> Text { "{@x},{@y}" }
+}
+
+pub Point is FromText {
+  misfit = "has to be X,Y in millimeters, such as 120.5,-30, with up to 6 decimal places"
+
+  fn read(text: Str) -> Point? {
+    (x, y) = text.cut(',')
+    Point { x: try Length.read(x), y: try Length.read(try y) }
+  }
+}
+
 // Positions on the sketch are measured right and down from its top-left corner.
 pub data Sketch { width: Positive, height: Positive }
+
+pub Sketch is Shown {
+  fn text(self) -> Text { "{@width}x{@height}" }
+}
+
+pub Sketch is FromText {
+  misfit = "has to be WIDTHxHEIGHT, such as 420x297, both above 0 with up to 6 decimal places"
+
+  fn read(text: Str) -> Sketch? {
+    (width, height) = text.cut('x')
+    Sketch {
+      width: try Positive.of(try Length.read(width)),
+      height: try Positive.of(try Length.read(try height)),
+    }
+  }
+}
 
 // A position or an offset in nanometers.
 pub data Vertex { x: Integer, y: Integer }
