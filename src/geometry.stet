@@ -7,6 +7,9 @@ pub type Length = Decimal(6)
 
 pub type Positive = Length where it > 0, "has to be more than 0"
 
+// How far off each corner's x and y may be, in either direction.
+pub type Tolerance = Length where it >= 0, "can't be negative"
+
 // A position as the user gives it.
 pub data Point { x: Length, y: Length }
 

@@ -1,6 +1,6 @@
 import cli
 import io
-import ./geometry { Point, Positive, Quad, Sketch }
+import ./geometry { Point, Positive, Quad, Sketch, Tolerance }
 import ./outline { Outline }
 import ./projection { Projection }
 import ./report
@@ -8,17 +8,19 @@ import ./report
 // Prints where to mark each crossing of a sketch's grid on a skewed wall. All lengths are in
 // millimeters. Measure the corners from any one origin, along a level x and a plumb y.
 data Options {
-  sketch: Sketch,       // the sketch's size, such as 420x297
-  spacing: Positive,    // the distance between the sketch's grid lines
-  top_left: Point,      // where the sketch's top-left corner goes on the wall
-  top_right: Point,     // where its top-right corner goes
-  bottom_right: Point,  // where its bottom-right corner goes
-  bottom_left: Point,   // where its bottom-left corner goes
+  sketch: Sketch,        // the sketch's size, such as 420x297
+  spacing: Positive,     // the distance between the sketch's grid lines
+  tolerance: Tolerance,  // how far off each corner's x and y may be
+  top_left: Point,       // where the sketch's top-left corner goes on the wall
+  top_right: Point,      // where its top-right corner goes
+  bottom_right: Point,   // where its bottom-right corner goes
+  bottom_left: Point,    // where its bottom-left corner goes
 }
 
 Options is cli.Cli {
   sketch as "--sketch WIDTHxHEIGHT",
   spacing as "--spacing MM",
+  tolerance as "--tolerance MM",
   top_left as "--top-left X,Y",
   top_right as "--top-right X,Y",
   bottom_right as "--bottom-right X,Y",
@@ -36,7 +38,7 @@ fn Options.corners(self) -> Quad {
 
 fn main() -> u8 {
   options = cli.read<Options>("mural", reject_repeats: true) catch e { return cli.report(e) }
-  wall = Outline(options.corners()) catch problem {
+  wall = Outline(options.corners(), options.tolerance) catch problem {
     io.print_error("mural: {report.explanation(problem)}")
     return 1
   }

@@ -3,7 +3,7 @@ import server/scenarios { CommandResult, run_command }
 
 fn with_tool(scene: fn()) { scenarios.run(main, autostart: false, scene) }
 
-const sizes = "--sketch 400x300 --spacing 200"
+const sizes = "--sketch 400x300 --spacing 200 --tolerance 2"
 const trapezoid = "1000,3000 3000,3000 4000,0 0,0"
 
 // `corners` go from the top left around to the bottom left.
@@ -37,7 +37,10 @@ test "prints every crossing, row by row" with scenarios {
 
 test "columns widen to fit fractions and long numbers" with scenarios {
   with_tool(() => {
-    run = mural("--sketch 25.4x10 --spacing 12.75", "-10000,0 10,0 10,-0.5e3 -10000,-500")
+    run = mural(
+      "--sketch 25.4x10 --spacing 12.75 --tolerance 0",
+      "-10000,0 10,0 10,-0.5e3 -10000,-500",
+    )
     expect run.stdout.lines()[2..6] == [
       "row  column  sketch x  sketch y    wall x  wall y",
       "  0       0      0.00      0.00  -10000.0     0.0",
@@ -59,6 +62,7 @@ table BadOutline | corners: Str              | reason: Str {
   dented         | "0,0 100,0 30,30 0,100"   | "caves inward at the bottom-right corner"
   straight       | "0,0 100,0 50,50 0,100"   | "top-right, bottom-right and bottom-left corners are in line"
   bent           | "0,0 100,0 50,50.1 0,100" | "bottom-left corners are so nearly in line"
+  doubtful       | "0,0 100,0 53,53 0,100"   | "within the tolerance, the top-right, bottom-right and"
 }
 
 test "a bad outline gets an explanation and no marks" with scenarios {
@@ -74,6 +78,11 @@ test "a bad value is refused by its option's name" with scenarios {
 
     for spacing in ["0", "-5", "0.0000001", "1e20", "inf"] {
       expect_refusal(mural(sizes.replace("200", spacing), trapezoid), 2, "--spacing")
+    }
+
+    for tolerance in ["-1", "0.0000001", "5mm"] {
+      options = sizes.replace("--tolerance 2", "--tolerance {tolerance}")
+      expect_refusal(mural(options, trapezoid), 2, "--tolerance")
     }
 
     for corner in ["1", "1,", "1,2,3", "a,b", "0.0000001,0"] {

@@ -1,5 +1,6 @@
 // Decides whether a measured outline can be used, and if not, says why.
-import ./geometry { Corner, Quad }
+import ./extremes { all_extremes }
+import ./geometry { Corner, Quad, Tolerance }
 
 // A corner is nearly straight if the sine of its angle is under 1/60, which is about 1 degree.
 const straightness_limit = 60
@@ -15,15 +16,22 @@ pub type Problem =
   | caves_in(Corner)
   | in_line(Corner)
   | nearly_in_line(Corner)
+  | may_be_in_line(Corner)  // The measured outline is sound, but one within the tolerance isn't.
 
 // A wall area that has passed the checks.
-pub type Outline { pub readonly corners: Quad }
+pub type Outline { pub readonly corners: Quad, pub readonly extremes: List<Quad> }
 
-pub fn Outline.new(corners: Quad) -> Outline {
+pub fn Outline.new(corners: Quad, tolerance: Tolerance) -> Outline {
   if shape_problem(corners) is some(problem) { fail problem }
   winding = corners.turn(:top_left).sign()
   if unstable_corner(corners, winding) is some(corner) { fail Problem.nearly_in_line(corner) }
-  Outline { corners }
+
+  extremes = all_extremes(corners, tolerance)
+  for extreme in extremes {
+    if unstable_corner(extreme, winding) is some(corner) { fail Problem.may_be_in_line(corner) }
+  }
+
+  Outline { corners, extremes }
 }
 
 // A convex outline turns the same way at every corner. Either way will do, since y may point up or

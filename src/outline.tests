@@ -1,8 +1,8 @@
 import arrays
 import ./helpers { quad }
 
-fn problem(coordinates: [Int; 8]) -> Problem? {
-  _ = Outline(quad(coordinates)) catch found { return found }
+fn problem(coordinates: [Int; 8], tolerance: Tolerance = 0) -> Problem? {
+  _ = Outline(quad(coordinates), tolerance) catch found { return found }
   none
 }
 
@@ -38,6 +38,17 @@ test "a corner's triangle needs 2% of the area" {
 test "a corner within a degree of a straight line is refused, however the area is shared" {
   expect problem([0, 0, 6000, 0, 12_000, 101, 6000, 101]) is none
   expect problem([0, 0, 6000, 0, 12_000, 100, 6000, 100]) == :nearly_in_line(:top_left)
+}
+
+test "a tolerance that could bring three corners into line is refused" {
+  kite = [0, 0, 3000, 0, 1600, 1600, 0, 3000]
+  expect problem(kite, 20) is none
+  expect problem(kite, 40) == :may_be_in_line(:bottom_right)
+}
+
+test "a tolerance that's larger than the wall is refused" {
+  expect problem([0, 0, 10, 0, 10, 10, 0, 10], each(6, 1000, 9_000_000_000_000))
+    is some(:may_be_in_line(_))
 }
 
 // With so few positions, corners often coincide or line up.

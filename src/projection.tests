@@ -1,7 +1,7 @@
 import ./helpers { quad }
 
 fn projection(coordinates: [Int; 8]) -> Projection {
-  Projection(Sketch { width: 400, height: 300 }, Outline(quad(coordinates)))
+  Projection(Sketch { width: 400, height: 300 }, Outline(quad(coordinates), 0))
 }
 
 test "the sketch's corners go to the wall's" {

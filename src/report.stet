@@ -78,6 +78,9 @@ pub fn explanation(problem: Problem) -> Text {
     :nearly_in_line(corner) =>
       "{three_corners(corner)} are so nearly in line that the mapping is unstable. "
         + "Choose an area that's closer to a rectangle."
+    :may_be_in_line(corner) =>
+      "within the tolerance, {three_corners(corner)} could be in line, or so nearly that the "
+        + "mapping is unstable. Measure more closely, or choose an area that's closer to a rectangle."
   }
 }
 

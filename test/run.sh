@@ -18,11 +18,11 @@ expect_text() {
   grep -qF -- "$2" "$1" || { echo "expected '$2' in $1, but got: $(cat "$1")"; exit 1; }
 }
 
-expect_exit 0 "$PROGRAM" --sketch 400x300 --spacing 50 \
+expect_exit 0 "$PROGRAM" --sketch 400x300 --spacing 50 --tolerance 2 \
   --top-left 1000,3000 --top-right 3000,3000 --bottom-right 4000,0 --bottom-left 0,0
 expect_text out '  3       4       200       150  2000.0  2000.0'
 
-expect_exit 1 "$PROGRAM" --sketch 400x300 --spacing 50 \
+expect_exit 1 "$PROGRAM" --sketch 400x300 --spacing 50 --tolerance 2 \
   --top-left 1000,3000 --top-right 3000,3000 --bottom-right 0,0 --bottom-left 4000,0
 expect_text err 'crosses itself'
 test ! -s out
