@@ -12,22 +12,25 @@ fn mural(options: Str, corners: Str) -> CommandResult {
   run_command("{options} --top-left {a} --top-right {b} --bottom-right {c} --bottom-left {d}")
 }
 
+// These figures were checked separately, by Gaussian elimination on exact fractions.
 test "prints every crossing, row by row" with scenarios {
   expected = """
-    All lengths are in millimeters.
+    All lengths are in millimeters. Each true mark is within its bound of the one listed.
 
-    row  column  sketch x  sketch y  wall x  wall y
-      0       0         0         0  1000.0  3000.0
-      0       1       200         0  2000.0  3000.0
-      0       2       400         0  3000.0  3000.0
+    row  column  sketch x  sketch y  wall x  wall y  bound
+      0       0         0         0  1000.0  3000.0    2.9
+      0       1       200         0  2000.0  3000.0    3.1
+      0       2       400         0  3000.0  3000.0    2.9
 
-      1       0         0       200   500.0  1500.0
-      1       1       200       200  2000.0  1500.0
-      1       2       400       200  3500.0  1500.0
+      1       0         0       200   500.0  1500.0    4.9
+      1       1       200       200  2000.0  1500.0    4.6
+      1       2       400       200  3500.0  1500.0    4.9
 
-      2       0         0       300     0.0     0.0
-      2       1       200       300  2000.0     0.0
-      2       2       400       300  4000.0     0.0
+      2       0         0       300     0.0     0.0    2.9
+      2       1       200       300  2000.0     0.0    6.1
+      2       2       400       300  4000.0     0.0    2.9
+
+    The largest bound is 6.1 mm.
 
     """
   with_tool(() => {
@@ -42,10 +45,10 @@ test "columns widen to fit fractions and long numbers" with scenarios {
       "-10000,0 10,0 10,-0.5e3 -10000,-500",
     )
     expect run.stdout.lines()[2..6] == [
-      "row  column  sketch x  sketch y    wall x  wall y",
-      "  0       0      0.00      0.00  -10000.0     0.0",
-      "  0       1     12.75      0.00   -4975.3     0.0",
-      "  0       2     25.40      0.00      10.0     0.0",
+      "row  column  sketch x  sketch y    wall x  wall y  bound",
+      "  0       0      0.00      0.00  -10000.0     0.0    0.0",
+      "  0       1     12.75      0.00   -4975.3     0.0    0.1",
+      "  0       2     25.40      0.00      10.0     0.0    0.0",
     ]
   })
 }

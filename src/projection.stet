@@ -1,7 +1,7 @@
-// Works out where to put each mark.
+// Works out where to put each mark, and how far off it can be.
 import big { Integer }
-import ./geometry { Point, Sketch }
-import ./homography { Homography }
+import ./geometry { Point, Sketch, Vertex }
+import ./homography { Homography, Image }
 import ./outline { Outline }
 
 // Millimeters as they're printed.
@@ -9,23 +9,71 @@ pub type Tenths = Decimal(1)
 
 const nanometers_per_tenth = 100_000
 
-pub data Mark { x: Tenths, y: Tenths }
+// The true mark is no farther than `bound` from (x, y), in a straight line.
+pub data Mark { x: Tenths, y: Tenths, bound: Tenths }
 
-pub type Projection { pub readonly sketch: Sketch, measured: Homography }
+pub type Projection {
+  pub readonly sketch: Sketch,
+  measured: Homography,
+  extremes: List<Homography>,
+}
 
 pub fn Projection.new(sketch: Sketch, outline: Outline) -> Projection {
-  Projection { sketch, measured: Homography(sketch, outline.corners) }
+  Projection {
+    sketch,
+    measured: Homography(sketch, outline.corners),
+    extremes: outline.extremes.map(extreme => Homography(sketch, extreme)),
+  }
 }
 
 pub fn Projection.mark(self, point: Point) -> Mark {
   require @sketch.contains(point)
 
   image = @measured.apply(point)
-  Mark { x: nearest_tenth(image.x, image.weight), y: nearest_tenth(image.y, image.weight) }
+  x = nearest_tenth(image.x, image.weight)
+  y = nearest_tenth(image.y, image.weight)
+
+  // Distances are taken from the position that's printed, so the bound includes its rounding.
+  printed = Vertex { x: nanometers(x), y: nanometers(y) }
+  var farthest: i128 = 0
+  for extreme in @extremes {
+    farthest = max(farthest, squared_tenths_between(printed, extreme.apply(point)))
+  }
+
+  Mark { x, y, bound: Tenths.units(ceiling_sqrt(farthest)) }
+}
+
+fn nanometers(length: Tenths) -> Integer {
+  Integer.from_int(length.units).mul_int(nanometers_per_tenth)
 }
 
 fn nearest_tenth(coordinate: Integer, weight: Integer) -> Tenths {
   tenths = coordinate.div_rounded(weight.mul_int(nanometers_per_tenth), :half_even)
     else panic("a convex outline gives every point of the sketch a weight")
   Tenths.units(tenths.to_int() else panic("a mark lies between the corners"))
+}
+
+// The square of the distance in tenths of a millimeter, rounded up.
+fn squared_tenths_between(vertex: Vertex, image: Image) -> i128 {
+  offset = Vertex {
+    x: image.x.sub(vertex.x.mul(image.weight)),
+    y: image.y.sub(vertex.y.mul(image.weight)),
+  }
+
+  tenth = image.weight.mul_int(nanometers_per_tenth)
+  square = offset.squared_length().div_rounded(tenth.mul(tenth), :ceiling)
+    else panic("a convex outline gives every point of the sketch a weight")
+  square.to_i128() else panic("two marks are less than 2^50 tenths apart")
+}
+
+// The least number whose square is at least `square`.
+fn ceiling_sqrt(square: i128) -> Int {
+  var low = -1, high = 1
+  while i128(high) * high < square { high *= 2 }
+  while high - low > 1 {
+    middle = low + (high - low) / 2
+    if i128(middle) * middle < square { low = middle } else { high = middle }
+  }
+
+  high
 }

@@ -1,24 +1,41 @@
+import ./geometry { Tolerance }
 import ./helpers { quad }
 
-fn projection(coordinates: [Int; 8]) -> Projection {
-  Projection(Sketch { width: 400, height: 300 }, Outline(quad(coordinates), 0))
+fn projection(coordinates: [Int; 8], tolerance: Tolerance = 0) -> Projection {
+  Projection(Sketch { width: 400, height: 300 }, Outline(quad(coordinates), tolerance))
 }
 
 test "the sketch's corners go to the wall's" {
   skewed = projection([10, 2800, 4000, 3000, 3900, 100, -50, 0])
-  expect skewed.mark(Point { x: 0, y: 0 }) == Mark { x: 10, y: 2800 }
-  expect skewed.mark(Point { x: 400, y: 0 }) == Mark { x: 4000, y: 3000 }
-  expect skewed.mark(Point { x: 400, y: 300 }) == Mark { x: 3900, y: 100 }
-  expect skewed.mark(Point { x: 0, y: 300 }) == Mark { x: -50, y: 0 }
+  expect skewed.mark(Point { x: 0, y: 0 }) == Mark { x: 10, y: 2800, bound: 0 }
+  expect skewed.mark(Point { x: 400, y: 0 }) == Mark { x: 4000, y: 3000, bound: 0 }
+  expect skewed.mark(Point { x: 400, y: 300 }) == Mark { x: 3900, y: 100, bound: 0 }
+  expect skewed.mark(Point { x: 0, y: 300 }) == Mark { x: -50, y: 0, bound: 0 }
 }
 
 test "a rectangular wall only scales the sketch, and marks round to the nearest tenth" {
   scaled = projection([0, 0, 4000, 0, 4000, -1000, 0, -1000])
-  expect scaled.mark(Point { x: 12.344, y: 200 }) == Mark { x: 123.4, y: -666.7 }
+  expect scaled.mark(Point { x: 12.344, y: 200 }) == Mark { x: 123.4, y: -666.7, bound: 0.1 }
 }
 
 // Blending the corners without perspective would put it at y = 1500.
 test "the sketch's center goes to where the wall's diagonals cross" {
   trapezoid = projection([1000, 0, 3000, 0, 4000, 3000, 0, 3000])
-  expect trapezoid.mark(Point { x: 200, y: 150 }) == Mark { x: 2000, y: 1000 }
+  expect trapezoid.mark(Point { x: 200, y: 150 }) == Mark { x: 2000, y: 1000, bound: 0 }
+}
+
+test "a corner's bound is the diagonal of its tolerance, rounded up" {
+  skewed = projection([10, 2800, 4000, 3000, 3900, 100, -50, 0], 10)
+  expect skewed.mark(Point { x: 400, y: 0 }) == Mark { x: 4000, y: 3000, bound: 14.2 }
+}
+
+// The diagonals meet at a shallow angle, so a small error slides their crossing a long way.
+test "a long, low wall magnifies errors along its length" {
+  frieze = projection([0, 0, 20_000, 0, 20_000, 1000, 0, 1000], 5)
+  expect frieze.mark(Point { x: 200, y: 150 }).bound > 100
+}
+
+test "square roots round up" {
+  expect [0, 1, 2, 4, 5, 9, 10].map(n => ceiling_sqrt(n)) == [0, 1, 2, 2, 3, 3, 4]
+  expect ceiling_sqrt((i128(1) << 100) + 1) == (1 << 50) + 1
 }

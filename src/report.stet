@@ -2,46 +2,64 @@
 import ./geometry { Corner, Length, Point, Positive }
 import ./grid { Lines }
 import ./outline { Problem }
-import ./projection { Projection }
+import ./projection { Mark, Projection, Tenths }
 
 // Passes the table to `print` a piece at a time, so that a grid of any size fits in memory.
 pub fn write_marks<E>(projection: Projection, spacing: Positive, print: fn(Str) fails E) {
   columns = Lines { length: projection.sketch.width, spacing }
   rows = Lines { length: projection.sketch.height, spacing }
   widths = column_widths(projection, rows, columns)
-  print("All lengths are in millimeters.\n\n")
+  print("All lengths are in millimeters. Each true mark is within its bound of the one listed.\n\n")
   print(table_line(headings, widths))
+
+  var largest_bound: Tenths = 0
   for row in 0..=rows.last() {
     if row > 0 { print("\n") }
     for column in 0..=columns.last() {
-      print(table_line(cells(projection, rows, columns, row, column), widths))
+      crossing = crossing_at(projection, rows, columns, row, column)
+      largest_bound = max(largest_bound, crossing.mark.bound)
+      print(table_line(cells(crossing, rows, columns), widths))
     }
   }
+
+  print("\nThe largest bound is {largest_bound} mm.\n")
 }
 
-const headings: List<Text> = ["row", "column", "sketch x", "sketch y", "wall x", "wall y"]
+const headings: List<Text> = ["row", "column", "sketch x", "sketch y", "wall x", "wall y", "bound"]
 
-fn cells(projection: Projection, rows: Lines, columns: Lines, row: Int, column: Int) -> List<Text> {
+data Crossing { row: Int, column: Int, point: Point, mark: Mark }
+
+fn crossing_at(
+  projection: Projection,
+  rows: Lines,
+  columns: Lines,
+  row: Int,
+  column: Int,
+) -> Crossing {
   point = Point { x: columns.position(column), y: rows.position(row) }
-  mark = projection.mark(point)
+  Crossing { row, column, point, mark: projection.mark(point) }
+}
+
+fn cells(crossing: Crossing, rows: Lines, columns: Lines) -> List<Text> {
   [
-    "{row}",
-    "{column}",
-    sketch_text(point.x, columns),
-    sketch_text(point.y, rows),
-    mark.x.text(),
-    mark.y.text(),
+    "{crossing.row}",
+    "{crossing.column}",
+    sketch_text(crossing.point.x, columns),
+    sketch_text(crossing.point.y, rows),
+    crossing.mark.x.text(),
+    crossing.mark.y.text(),
+    crossing.mark.bound.text(),
   ]
 }
 
-// Every position is between those of the four corners, so theirs are the longest.
+// Every position is between those of the four corners, so theirs are the longest. A bound may be
+// longer than theirs, but it comes last, where it pushes nothing aside.
 fn column_widths(projection: Projection, rows: Lines, columns: Lines) -> List<Int> {
   var widths: List<Int> = headings.map(heading => heading.size)
   for row in [0, rows.last()] {
     for column in [0, columns.last()] {
-      for at, cell in cells(projection, rows, columns, row, column) {
-        widths[at] = max(widths[at], cell.size)
-      }
+      corner = crossing_at(projection, rows, columns, row, column)
+      for at, cell in cells(corner, rows, columns) { widths[at] = max(widths[at], cell.size) }
     }
   }
 
