@@ -1,6 +1,7 @@
 // Points and quadrilaterals. All arithmetic is on whole nanometers, in integers of any size, so
 // nothing here rounds or overflows.
 import big { Integer }
+import ./ideal { area, shape_of, spot_of, squared_distance }
 
 // Millimeters. Six places hold a sixty-fourth of an inch exactly, and make a unit one nanometer.
 pub type Length = Decimal(6)
@@ -81,13 +82,32 @@ pub fn Quad.at(self, corner: Corner) -> read Vertex {
   }
 }
 
-// The edge that leads from this corner to the next.
-pub fn Quad.edge(self, corner: Corner) -> Vertex { @at(corner.next).minus(@at(corner)) }
+// The square of the length of the edge that leads from this corner to the next.
+pub fn Quad.squared_edge(self, corner: Corner) -> Integer {
+  claim result.value()
+    == squared_distance(shape_of(self).at(corner.next), shape_of(self).at(corner))
+
+  @at(corner.next).squared_distance_to(@at(corner))
+}
+
+fn Vertex.squared_distance_to(self, other: Vertex) -> Integer {
+  claim result.value() == squared_distance(spot_of(self), spot_of(other))
+
+  @minus(other).squared_length()
+}
 
 // Twice the area of the triangle that a corner makes with its neighbors. The sign says which way
 // the outline turns there.
 pub fn Quad.turn(self, corner: Corner) -> Integer {
-  arriving = @edge(corner.previous)
-  leaving = @edge(corner)
+  claim result.value() == shape_of(self).turn(corner)
+
+  twice_area(@at(corner.previous), @at(corner), @at(corner.next))
+}
+
+fn twice_area(a: Vertex, b: Vertex, c: Vertex) -> Integer {
+  claim result.value() == area(spot_of(a), spot_of(b), spot_of(c))
+
+  arriving = b.minus(a)
+  leaving = c.minus(b)
   arriving.x.mul(leaving.y).sub(arriving.y.mul(leaving.x))
 }

@@ -1,0 +1,99 @@
+// The terms that the claims are written in. Their numbers are exact and have no limit, and they
+// call none of the program's code.
+import ./geometry { Corner, Quad, Vertex }
+
+pub spec data Spot { x: Int, y: Int }
+
+pub spec data Shape { top_left: Spot, top_right: Spot, bottom_right: Spot, bottom_left: Spot }
+
+pub spec fn spot_of(vertex: Vertex) -> Spot { Spot { x: vertex.x.value(), y: vertex.y.value() } }
+
+pub spec fn shape_of(quad: Quad) -> Shape {
+  Shape {
+    top_left: spot_of(quad.top_left),
+    top_right: spot_of(quad.top_right),
+    bottom_right: spot_of(quad.bottom_right),
+    bottom_left: spot_of(quad.bottom_left),
+  }
+}
+
+pub spec fn Shape.at(self, corner: Corner) -> Spot {
+  match corner {
+    :top_left => @top_left
+    :top_right => @top_right
+    :bottom_right => @bottom_right
+    :bottom_left => @bottom_left
+  }
+}
+
+// Twice a triangle's signed area, by the shoelace formula.
+pub spec fn area(a: Spot, b: Spot, c: Spot) -> Int {
+  opaque
+  a.x * b.y - b.x * a.y + b.x * c.y - c.x * b.y + c.x * a.y - a.x * c.y
+}
+
+pub spec fn Shape.turn(self, corner: Corner) -> Int {
+  match corner {
+    :top_left => area(@bottom_left, @top_left, @top_right)
+    :top_right => area(@top_left, @top_right, @bottom_right)
+    :bottom_right => area(@top_right, @bottom_right, @bottom_left)
+    :bottom_left => area(@bottom_right, @bottom_left, @top_left)
+  }
+}
+
+pub spec fn has_sign(n: Int, sign: Int) -> Bool { (sign == 1 and n > 0) or (sign == -1 and n < 0) }
+
+// The shape is convex, with no three corners in line, and goes around the way that `winding` says.
+pub spec fn Shape.winds(self, winding: Int) -> Bool {
+  has_sign(@turn(:top_left), winding)
+    and has_sign(@turn(:top_right), winding)
+    and has_sign(@turn(:bottom_right), winding)
+    and has_sign(@turn(:bottom_left), winding)
+}
+
+pub spec fn squared_distance(a: Spot, b: Spot) -> Int {
+  opaque
+  (a.x - b.x) * (a.x - b.x) + (a.y - b.y) * (a.y - b.y)
+}
+
+// The corner's triangle holds at least 1/50 of the area, and the sine of its angle is at least
+// 1/60.
+pub spec fn Shape.is_stable_at(self, corner: Corner, winding: Int) -> Bool {
+  turn = @turn(corner)
+  whole = @turn(:top_left) + @turn(:bottom_right)
+  arriving = squared_distance(@at(corner), @at(corner.previous))
+  leaving = squared_distance(@at(corner.next), @at(corner))
+  has_sign(turn, winding)
+    and 50 * max(turn, -turn) >= max(whole, -whole)
+    and 3600 * turn * turn >= arriving * leaving
+}
+
+pub spec fn Shape.is_stable(self, winding: Int) -> Bool {
+  @is_stable_at(:top_left, winding)
+    and @is_stable_at(:top_right, winding)
+    and @is_stable_at(:bottom_right, winding)
+    and @is_stable_at(:bottom_left, winding)
+}
+
+// One of the four corners of the square around a spot, for a digit from 0 to 3.
+pub spec fn Spot.pushed(self, tolerance: Int, digit: Int) -> Spot {
+  Spot {
+    x: if digit == 1 or digit == 3 { @x + tolerance } else { @x - tolerance },
+    y: if digit >= 2 { @y + tolerance } else { @y - tolerance },
+  }
+}
+
+// One of the 256 ways to push all four corners.
+pub spec fn Shape.extreme(self, tolerance: Int, index: Int) -> Shape {
+  Shape {
+    top_left: @top_left.pushed(tolerance, index % 4),
+    top_right: @top_right.pushed(tolerance, index / 4 % 4),
+    bottom_right: @bottom_right.pushed(tolerance, index / 16 % 4),
+    bottom_left: @bottom_left.pushed(tolerance, index / 64),
+  }
+}
+
+// The rule for which outlines are accepted.
+pub spec fn Shape.is_usable(self, tolerance: Int, winding: Int) -> Bool {
+  @is_stable(winding) and every index in 0..256 { @extreme(tolerance, index).is_stable(winding) }
+}
