@@ -97,3 +97,39 @@ pub spec fn Shape.extreme(self, tolerance: Int, index: Int) -> Shape {
 pub spec fn Shape.is_usable(self, tolerance: Int, winding: Int) -> Bool {
   @is_stable(winding) and every index in 0..256 { @extreme(tolerance, index).is_stable(winding) }
 }
+
+// The same place, counted in units that are `scale` times smaller.
+pub spec fn Spot.scaled(self, scale: Int) -> Spot { Spot { x: @x * scale, y: @y * scale } }
+
+pub spec fn Shape.scaled(self, scale: Int) -> Shape {
+  Shape {
+    top_left: @top_left.scaled(scale),
+    top_right: @top_right.scaled(scale),
+    bottom_right: @bottom_right.scaled(scale),
+    bottom_left: @bottom_left.scaled(scale),
+  }
+}
+
+pub spec fn Spot.is_near(self, other: Spot, tolerance: Int) -> Bool {
+  -tolerance <= @x - other.x <= tolerance and -tolerance <= @y - other.y <= tolerance
+}
+
+pub spec fn Shape.is_near(self, other: Shape, tolerance: Int) -> Bool {
+  @top_left.is_near(other.top_left, tolerance)
+    and @top_right.is_near(other.top_right, tolerance)
+    and @bottom_right.is_near(other.bottom_right, tolerance)
+    and @bottom_left.is_near(other.bottom_left, tolerance)
+}
+
+// Homogeneous coordinates for the position (x / weight, y / weight).
+pub spec data Ray { x: Int, y: Int, weight: Int }
+
+pub spec fn Spot.ray(self) -> Ray { Ray { x: @x, y: @y, weight: 1 } }
+
+pub spec fn Ray.plus(self, other: Ray) -> Ray {
+  Ray { x: @x + other.x, y: @y + other.y, weight: @weight + other.weight }
+}
+
+pub spec fn Ray.times(self, factor: Int) -> Ray {
+  Ray { x: @x * factor, y: @y * factor, weight: @weight * factor }
+}
