@@ -2,9 +2,12 @@
 //
 // A true corner needn't be at a whole nanometer. So `truth` is counted in units of 1/scale of a
 // nanometer, for any scale at all.
-import ./ideal { Shape, shape_of }
+import ./geometry { Point, Sketch }
+import ./ideal { Matrix, Shape, shape_of }
 import ./outline { Outline }
+import ./projection { Mark, Projection }
 import ./proofs/between
+import ./proofs/perspective
 
 pub spec fn is_within_tolerance(truth: Shape, scale: Int, outline: Outline) -> Bool {
   scale > 0
@@ -23,4 +26,30 @@ pub proof fn true_outline_is_convex(outline: Outline, truth: Shape, scale: Int) 
   between.turn_keeps_its_sign(truth, center, tolerance, scale, outline.winding, :top_right)
   between.turn_keeps_its_sign(truth, center, tolerance, scale, outline.winding, :bottom_right)
   between.turn_keeps_its_sign(truth, center, tolerance, scale, outline.winding, :bottom_left)
+}
+
+// The claims below are about any matrix that fits. This shows that one always does.
+pub proof fn true_mapping_exists(sketch: Sketch, outline: Outline, truth: Shape, scale: Int) {
+  require is_within_tolerance(truth, scale, outline)
+  claim perspective.formula(sketch, truth).fits(sketch, truth)
+
+  true_outline_is_convex(outline, truth, scale)
+  perspective.formula_fits(sketch, truth, outline.winding)
+}
+
+// A mark is where the homography through the measured corners puts it, to the nearest 0.1 mm.
+pub proof fn mark_is_the_nearest_tenth(
+  projection: Projection,
+  point: Point,
+  mark: Mark,
+  matrix: Matrix,
+) {
+  spec measured = shape_of(projection.outline.corners)
+
+  require projection.sketch.contains(point), projection.mark(point) == mark
+  require matrix.fits(projection.sketch, measured)
+
+  claim matrix.apply(point.x.units, point.y.units).rounds_to(mark.spot(), 100_000)
+
+  perspective.any_fit_rounds_alike(matrix, projection.sketch, measured, point, mark.spot(), 100_000)
 }

@@ -1,6 +1,6 @@
 // The terms that the claims are written in. Their numbers are exact and have no limit, and they
 // call none of the program's code.
-import ./geometry { Corner, Quad, Vertex }
+import ./geometry { Corner, Quad, Sketch, Vertex }
 
 pub spec data Spot { x: Int, y: Int }
 
@@ -132,4 +132,35 @@ pub spec fn Ray.plus(self, other: Ray) -> Ray {
 
 pub spec fn Ray.times(self, factor: Int) -> Ray {
   Ray { x: @x * factor, y: @y * factor, weight: @weight * factor }
+}
+
+// From the spot to the ray's position, multiplied by the ray's weight.
+pub spec fn Ray.offset_from(self, spot: Spot) -> Spot {
+  Spot { x: @x - spot.x * @weight, y: @y - spot.y * @weight }
+}
+
+pub spec fn Ray.is_at(self, spot: Spot) -> Bool {
+  @weight != 0 and @x == spot.x * @weight and @y == spot.y * @weight
+}
+
+// The position is at most half a step from the spot, in x and in y.
+pub spec fn Ray.rounds_to(self, spot: Spot, step: Int) -> Bool {
+  offset = @offset_from(spot)
+  limit = step * max(@weight, -@weight)
+  @weight != 0 and -limit <= 2 * offset.x <= limit and -limit <= 2 * offset.y <= limit
+}
+
+// Any 3 by 3 matrix, by its columns. Every perspective mapping is one of these.
+pub spec data Matrix { across: Ray, down: Ray, origin: Ray }
+
+pub spec fn Matrix.apply(self, x: Int, y: Int) -> Ray {
+  @across.times(x).plus(@down.times(y)).plus(@origin)
+}
+
+// This defines the homography: it takes the sketch's four corners to the shape's.
+pub spec fn Matrix.fits(self, sketch: Sketch, shape: Shape) -> Bool {
+  @apply(0, 0).is_at(shape.top_left)
+    and @apply(sketch.width.units, 0).is_at(shape.top_right)
+    and @apply(sketch.width.units, sketch.height.units).is_at(shape.bottom_right)
+    and @apply(0, sketch.height.units).is_at(shape.bottom_left)
 }

@@ -2,7 +2,9 @@
 import big { Integer }
 import ./geometry { Point, Sketch, Vertex }
 import ./homography { Homography, Image }
+import ./ideal { Spot, shape_of }
 import ./outline { Outline }
+import ./proofs/perspective { formula }
 
 // Millimeters as they're printed.
 pub type Tenths = Decimal(1)
@@ -12,15 +14,23 @@ const nanometers_per_tenth = 100_000
 // The true mark is no farther than `bound` from (x, y), in a straight line.
 pub data Mark { x: Tenths, y: Tenths, bound: Tenths }
 
+// The printed position, in nanometers.
+pub spec fn Mark.spot(self) -> Spot { Spot { x: @x.units * 100_000, y: @y.units * 100_000 } }
+
 pub type Projection {
   pub readonly sketch: Sketch,
+  pub readonly outline: Outline,
   measured: Homography,
   extremes: List<Homography>,
 }
+  claim @measured.matrix() == formula(@sketch, shape_of(@outline.corners))
 
 pub fn Projection.new(sketch: Sketch, outline: Outline) -> Projection {
+  claim result.sketch == sketch, result.outline == outline
+
   Projection {
     sketch,
+    outline,
     measured: Homography(sketch, outline.corners),
     extremes: outline.extremes.map(extreme => Homography(sketch, extreme)),
   }
@@ -28,6 +38,9 @@ pub fn Projection.new(sketch: Sketch, outline: Outline) -> Projection {
 
 pub fn Projection.mark(self, point: Point) -> Mark {
   require @sketch.contains(point)
+  claim formula(@sketch, shape_of(@outline.corners))
+    .apply(point.x.units, point.y.units)
+    .rounds_to(result.spot(), 100_000)
 
   image = @measured.apply(point)
   x = nearest_tenth(image.x, image.weight)
@@ -48,6 +61,10 @@ fn nanometers(length: Tenths) -> Integer {
 }
 
 fn nearest_tenth(coordinate: Integer, weight: Integer) -> Tenths {
+  spec limit = 100_000 * max(weight.value(), -weight.value())
+  claim weight.value() != 0
+  claim -limit <= 2 * (coordinate.value() - result.units * 100_000 * weight.value()) <= limit
+
   tenths = coordinate.div_rounded(weight.mul_int(nanometers_per_tenth), :half_even)
     else panic("a convex outline gives every point of the sketch a weight")
   Tenths.units(tenths.to_int() else panic("a mark lies between the corners"))
