@@ -71,7 +71,11 @@ pub fn Vertex.minus(self, other: Vertex) -> Vertex {
   Vertex { x: @x.sub(other.x), y: @y.sub(other.y) }
 }
 
-pub fn Vertex.squared_length(self) -> Integer { @x.mul(@x).add(@y.mul(@y)) }
+pub fn Vertex.squared_length(self) -> Integer {
+  claim result.value() == spot_of(self).squared_length()
+
+  @x.mul(@x).add(@y.mul(@y))
+}
 
 pub fn Quad.at(self, corner: Corner) -> read Vertex {
   match corner {

@@ -7,6 +7,7 @@ import ./ideal { Matrix, Shape, shape_of }
 import ./outline { Outline }
 import ./projection { Mark, Projection }
 import ./proofs/between
+import ./proofs/bounds
 import ./proofs/perspective
 
 pub spec fn is_within_tolerance(truth: Shape, scale: Int, outline: Outline) -> Bool {
@@ -52,4 +53,36 @@ pub proof fn mark_is_the_nearest_tenth(
   claim matrix.apply(point.x.units, point.y.units).rounds_to(mark.spot(), 100_000)
 
   perspective.any_fit_rounds_alike(matrix, projection.sketch, measured, point, mark.spot(), 100_000)
+}
+
+// If the true corners are within the tolerance, the true mark is within the bound of the printed
+// one.
+pub proof fn true_mark_is_within_the_bound(
+  projection: Projection,
+  point: Point,
+  mark: Mark,
+  truth: Shape,
+  scale: Int,
+  matrix: Matrix,
+) {
+  require projection.sketch.contains(point), projection.mark(point) == mark
+  require is_within_tolerance(truth, scale, projection.outline),
+    matrix.fits(projection.sketch, truth)
+  claim matrix.apply(point.x.units, point.y.units)
+    .is_within(mark.spot().scaled(scale), mark.radius() * scale)
+
+  outline = projection.outline
+  true_outline_is_convex(outline, truth, scale)
+  bounds.extremes_bound_the_truth(
+    projection.sketch,
+    point,
+    shape_of(outline.corners),
+    outline.tolerance.units,
+    outline.winding,
+    mark.spot(),
+    mark.radius(),
+    truth,
+    scale,
+    matrix,
+  )
 }

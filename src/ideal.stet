@@ -150,6 +150,13 @@ pub spec fn Ray.rounds_to(self, spot: Spot, step: Int) -> Bool {
   @weight != 0 and -limit <= 2 * offset.x <= limit and -limit <= 2 * offset.y <= limit
 }
 
+pub spec fn Spot.squared_length(self) -> Int { @x * @x + @y * @y }
+
+// The position is at most `radius` from the spot, in a straight line.
+pub spec fn Ray.is_within(self, spot: Spot, radius: Int) -> Bool {
+  @weight != 0 and @offset_from(spot).squared_length() <= (radius * @weight) * (radius * @weight)
+}
+
 // Any 3 by 3 matrix, by its columns. Every perspective mapping is one of these.
 pub spec data Matrix { across: Ray, down: Ray, origin: Ray }
 

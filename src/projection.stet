@@ -2,8 +2,9 @@
 import big { Integer }
 import ./geometry { Point, Sketch, Vertex }
 import ./homography { Homography, Image }
-import ./ideal { Spot, shape_of }
+import ./ideal { Ray, Spot, shape_of, spot_of }
 import ./outline { Outline }
+import ./proofs/bounds
 import ./proofs/perspective { formula }
 
 // Millimeters as they're printed.
@@ -17,6 +18,9 @@ pub data Mark { x: Tenths, y: Tenths, bound: Tenths }
 // The printed position, in nanometers.
 pub spec fn Mark.spot(self) -> Spot { Spot { x: @x.units * 100_000, y: @y.units * 100_000 } }
 
+// The printed bound, in nanometers.
+pub spec fn Mark.radius(self) -> Int { @bound.units * 100_000 }
+
 pub type Projection {
   pub readonly sketch: Sketch,
   pub readonly outline: Outline,
@@ -24,6 +28,11 @@ pub type Projection {
   extremes: List<Homography>,
 }
   claim @measured.matrix() == formula(@sketch, shape_of(@outline.corners))
+  claim @extremes.size == 256
+  claim every index in 0..256 {
+    @extremes[index].matrix()
+      == formula(@sketch, shape_of(@outline.corners).extreme(@outline.tolerance.units, index))
+  }
 
 pub fn Projection.new(sketch: Sketch, outline: Outline) -> Projection {
   claim result.sketch == sketch, result.outline == outline
@@ -36,11 +45,21 @@ pub fn Projection.new(sketch: Sketch, outline: Outline) -> Projection {
   }
 }
 
+// src/guarantees.stet builds on these claims, to cover every outline within the tolerance.
 pub fn Projection.mark(self, point: Point) -> Mark {
   require @sketch.contains(point)
-  claim formula(@sketch, shape_of(@outline.corners))
-    .apply(point.x.units, point.y.units)
-    .rounds_to(result.spot(), 100_000)
+  claim bounds.image(@sketch, shape_of(@outline.corners), point).rounds_to(result.spot(), 100_000)
+  claim result.bound >= 0
+  claim every index in 0..256 {
+    @extreme_image(index, point).is_within(result.spot(), result.radius())
+  } by {
+    bounds.squared_tenths_decide(@extreme_image(index, point), result.spot(), result.bound.units)
+  }
+
+  // A bound that was 0.1 mm smaller wouldn't hold.
+  claim result.bound == 0 or any index in 0..256 {
+    not @extreme_image(index, point).is_within(result.spot(), result.radius() - 100_000)
+  }
 
   image = @measured.apply(point)
   x = nearest_tenth(image.x, image.weight)
@@ -49,11 +68,35 @@ pub fn Projection.mark(self, point: Point) -> Mark {
   // Distances are taken from the position that's printed, so the bound includes its rounding.
   printed = Vertex { x: nanometers(x), y: nanometers(y) }
   var farthest: i128 = 0
-  for extreme in @extremes {
-    farthest = max(farthest, squared_tenths_between(printed, extreme.apply(point)))
+  spec var worst = 0
+  for at, extreme in @extremes {
+    invariant every index in 0..at {
+      @extreme_image(index, point).weight != 0
+        and bounds.squared_tenths(@extreme_image(index, point), spot_of(printed)) <= farthest
+    }
+
+    invariant farthest == 0
+      or (0 <= worst < at
+        and bounds.squared_tenths(@extreme_image(worst, point), spot_of(printed)) == farthest)
+
+    square = squared_tenths_between(printed, extreme.apply(point))
+    if square > farthest {
+      farthest = square
+      spec worst = at
+    }
   }
 
-  Mark { x, y, bound: Tenths.units(ceiling_sqrt(farthest)) }
+  tenths = ceiling_sqrt(farthest)
+  proof if tenths > 0 {
+    bounds.squared_tenths_decide(@extreme_image(worst, point), spot_of(printed), tenths - 1)
+  }
+
+  Mark { x, y, bound: Tenths.units(tenths) }
+}
+
+// Where the point goes if the true corners are one of the extremes.
+pub spec fn Projection.extreme_image(self, index: Int, point: Point) -> Ray {
+  bounds.image(@sketch, shape_of(@outline.corners).extreme(@outline.tolerance.units, index), point)
 }
 
 fn nanometers(length: Tenths) -> Integer {
@@ -72,22 +115,40 @@ fn nearest_tenth(coordinate: Integer, weight: Integer) -> Tenths {
 
 // The square of the distance in tenths of a millimeter, rounded up.
 fn squared_tenths_between(vertex: Vertex, image: Image) -> i128 {
+  claim image.ray().weight != 0
+  claim result == bounds.squared_tenths(image.ray(), spot_of(vertex))
+
   offset = Vertex {
     x: image.x.sub(vertex.x.mul(image.weight)),
     y: image.y.sub(vertex.y.mul(image.weight)),
   }
 
   tenth = image.weight.mul_int(nanometers_per_tenth)
-  square = offset.squared_length().div_rounded(tenth.mul(tenth), :ceiling)
+  prove spot_of(offset) == image.ray().offset_from(spot_of(vertex))
+  prove spot_of(offset).squared_length() >= 0
+  ceiling_quotient(offset.squared_length(), tenth.mul(tenth))
+}
+
+fn ceiling_quotient(dividend: Integer, divisor: Integer) -> i128 {
+  proved require dividend.value() >= 0, divisor.value() >= 0
+  claim divisor.value() > 0
+  claim result == (dividend.value() + divisor.value() - 1) / divisor.value()
+
+  quotient = dividend.div_rounded(divisor, :ceiling)
     else panic("a convex outline gives every point of the sketch a weight")
-  square.to_i128() else panic("two marks are less than 2^50 tenths apart")
+  quotient.to_i128() else panic("two marks are less than 2^50 tenths apart")
 }
 
 // The least number whose square is at least `square`.
 fn ceiling_sqrt(square: i128) -> Int {
+  claim result >= 0, result * result >= square
+  claim result == 0 or (result - 1) * (result - 1) < square
+
   var low = -1, high = 1
   while i128(high) * high < square { high *= 2 }
   while high - low > 1 {
+    invariant -1 <= low < high, high * high >= square, low == -1 or low * low < square
+
     middle = low + (high - low) / 2
     if i128(middle) * middle < square { low = middle } else { high = middle }
   }
