@@ -97,13 +97,9 @@ fn is_stable(quad: Quad, corner: Corner, winding: Int) -> Bool {
   squared_edges = quad.squared_edge(corner.previous).mul(quad.squared_edge(corner))
   scaled_turn = turn.mul_int(straightness_limit)
 
-  prove area.value() == shape_of(quad).turn(:top_left) + shape_of(quad).turn(:bottom_right) by {
-    cases corner
-  }
-
-  prove corner.previous.next == corner
+  prove area.value() == shape_of(quad).turn(:top_left) + shape_of(quad).turn(:bottom_right)
   prove (turn.sign() == winding) == has_sign(turn.value(), winding)
-  prove scaled_turn.value() * scaled_turn.value() == 3600 * turn.value() * turn.value()
+
   turn.sign() == winding
     and turn.mul_int(area_limit).abs().compare(area.abs()) >= 0
     and scaled_turn.mul(scaled_turn).compare(squared_edges) >= 0

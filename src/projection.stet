@@ -124,8 +124,6 @@ fn squared_tenths_between(vertex: Vertex, image: Image) -> i128 {
   }
 
   tenth = image.weight.mul_int(nanometers_per_tenth)
-  prove spot_of(offset) == image.ray().offset_from(spot_of(vertex))
-  prove spot_of(offset).squared_length() >= 0
   ceiling_quotient(offset.squared_length(), tenth.mul(tenth))
 }
 

@@ -108,12 +108,9 @@ proof fn score_is_linear(rest: Rest, probe: Ray, share: Int, from: Spot, to: Spo
 
 proof fn score_after_moving(probe: Ray, shares: Shares, shape: Shape, corner: Corner, spot: Spot) {
   claim score(probe, shares, moved(shape, corner, spot))
-      == rest_of(probe, shares, shape, corner).score(probe, shares.at(corner), spot) by {
-    cases corner
-  }
+    == rest_of(probe, shares, shape, corner).score(probe, shares.at(corner), spot)
 
   score_is_a_sum(probe, shares, moved(shape, corner, spot))
-  unfold rest_of(probe, shares, shape, corner).score(probe, shares.at(corner), spot)
 }
 
 // The digit that pushes a corner uphill.
@@ -181,7 +178,7 @@ pub proof fn extreme_scales(center: Shape, tolerance: Int, index: Int, scale: In
 }
 
 pub proof fn turn_scales(shape: Shape, corner: Corner, scale: Int) {
-  claim shape.scaled(scale).turn(corner) == shape.turn(corner) * (scale * scale) by { cases corner }
+  claim shape.scaled(scale).turn(corner) == shape.turn(corner) * (scale * scale)
 }
 
 // The shares whose blend has this corner's turn as its weight.
@@ -196,9 +193,7 @@ spec fn only_turn(corner: Corner) -> Shares {
 
 proof fn turn_is_a_score(shape: Shape, corner: Corner, factor: Int) {
   claim score(Ray { x: 0, y: 0, weight: factor }, only_turn(corner), shape)
-      == factor * shape.turn(corner) by {
-    cases corner
-  }
+    == factor * shape.turn(corner)
 }
 
 pub proof fn turn_keeps_its_sign(
@@ -220,8 +215,6 @@ pub proof fn turn_keeps_its_sign(
   turn_scales(extreme, corner, scale)
   turn_is_a_score(truth, corner, -winding)
   turn_is_a_score(extreme.scaled(scale), corner, -winding)
-  prove extreme.is_stable(winding)
-  prove has_sign(extreme.turn(corner), winding) by { cases corner }
-  prove scale * scale > 0
+  prove has_sign(extreme.turn(corner), winding)
   prove has_sign(extreme.scaled(scale).turn(corner), winding)
 }

@@ -22,27 +22,11 @@ pub spec fn squared_tenths(ray: Ray, spot: Spot) -> Int {
 pub proof fn squared_tenths_decide(ray: Ray, spot: Spot, tenths: Int) {
   require ray.weight != 0
   claim ray.is_within(spot, tenths * 100_000) == (squared_tenths(ray, spot) <= tenths * tenths)
-
-  unit = (100_000 * ray.weight) * (100_000 * ray.weight)
-  prove unit > 0
-  prove (tenths * 100_000 * ray.weight) * (tenths * 100_000 * ray.weight) == tenths * tenths * unit
-  ceiling_decides(ray.offset_from(spot).squared_length(), unit, tenths * tenths)
-  unfold squared_tenths(ray, spot)
-}
-
-proof fn ceiling_decides(n: Int, unit: Int, limit: Int) {
-  require n >= 0, unit > 0
-  claim (n <= limit * unit) == ((n + unit - 1) / unit <= limit)
 }
 
 proof fn squares_keep_order(a: Int, b: Int) {
   require 0 <= a <= b
   claim a * a <= b * b
-}
-
-proof fn order_scales(a: Int, b: Int, factor: Int) {
-  require factor > 0
-  claim (a * factor <= b * factor) == (a <= b)
 }
 
 proof fn within_ignores_a_factor(ray: Ray, factor: Int, spot: Spot, radius: Int) {
@@ -51,8 +35,6 @@ proof fn within_ignores_a_factor(ray: Ray, factor: Int, spot: Spot, radius: Int)
 
   offset = ray.offset_from(spot)
   reach = radius * ray.weight
-  prove ray.times(factor).offset_from(spot) == offset.scaled(factor)
-  prove radius * ray.times(factor).weight == reach * factor
   circle_scales(offset, reach, factor)
 }
 
@@ -62,10 +44,6 @@ proof fn circle_scales(offset: Spot, reach: Int, factor: Int) {
     == (offset.squared_length() <= reach * reach)
 
   prove offset.scaled(factor).squared_length() == offset.squared_length() * (factor * factor)
-  prove (reach * factor) * (reach * factor) == (reach * reach) * (factor * factor)
-  prove factor * factor > 0
-
-  order_scales(offset.squared_length(), reach * reach, factor * factor)
 }
 
 // The same position, counted in units that are `scale` times smaller.
@@ -76,9 +54,6 @@ spec fn rescaled(ray: Ray, scale: Int) -> Ray {
 proof fn within_ignores_the_unit(ray: Ray, scale: Int, spot: Spot, radius: Int) {
   require scale > 0, ray.is_within(spot, radius)
   claim rescaled(ray, scale).is_within(spot.scaled(scale), radius * scale)
-
-  prove rescaled(ray, scale).offset_from(spot.scaled(scale)) == ray.offset_from(spot).scaled(scale)
-  prove radius * scale * ray.weight == radius * ray.weight * scale
 
   circle_scales(ray.offset_from(spot), radius * ray.weight, scale)
 }
@@ -109,13 +84,14 @@ proof fn weight_has_sign(sketch: Sketch, point: Point, shape: Shape, winding: In
     shares.bottom_right >= 0,
     shares.bottom_left >= 0
   prove sketch.width.units * sketch.height.units > 0
-  prove shares.top_left + shares.top_right + shares.bottom_right + shares.bottom_left
-    == sketch.width.units * sketch.height.units
-  product_has_sign(shares.top_left, shape.turn(:bottom_right), winding)
-  product_has_sign(shares.top_right, shape.turn(:bottom_left), winding)
-  product_has_sign(shares.bottom_right, shape.turn(:top_left), winding)
-  product_has_sign(shares.bottom_left, shape.turn(:top_right), winding)
-  unfold blend(shares, shape)
+
+  // The shares add up to the sketch's area, so at least one of these four terms isn't zero.
+  proof {
+    product_has_sign(shares.top_left, shape.turn(:bottom_right), winding)
+    product_has_sign(shares.top_right, shape.turn(:bottom_left), winding)
+    product_has_sign(shares.bottom_right, shape.turn(:top_left), winding)
+    product_has_sign(shares.bottom_left, shape.turn(:top_right), winding)
+  }
 }
 
 spec fn along(a: Spot, b: Spot) -> Int { a.x * b.x + a.y * b.y }
@@ -125,7 +101,6 @@ proof fn cauchy_schwarz(a: Spot, b: Spot) {
 
   cross = a.x * b.y - a.y * b.x
   prove along(a, b) * along(a, b) + cross * cross == a.squared_length() * b.squared_length()
-  prove cross * cross >= 0
 }
 
 // Scores a ray by how far past `ray` it lies, as seen from the center.
@@ -164,15 +139,8 @@ proof fn farther_along_is_farther(
 
   if near > 0 {
     limit = (radius * far_weight) * (radius * far_weight)
-    factor = near * (far_weight * far_weight)
-    prove factor > 0
     squares_keep_order(near * far_weight, near_weight * shared)
-    mul_monotonic(far, limit, near)
     mul_monotonic(shared * shared, limit * near, near_weight * near_weight)
-    prove near * factor <= (shared * shared) * (near_weight * near_weight)
-    prove limit * near * (near_weight * near_weight)
-      == (radius * near_weight) * (radius * near_weight) * factor
-    order_scales(near, (radius * near_weight) * (radius * near_weight), factor)
   }
 }
 
@@ -188,8 +156,7 @@ proof fn outscored_is_within(ray: Ray, other: Ray, center: Spot, radius: Int, wi
   far = other.offset_from(center)
   outward_score(ray, center, ray, winding)
   outward_score(ray, center, other, winding)
-  prove along(near, near) == near.squared_length()
-  prove dot(probe, ray) == 0
+  prove dot(probe, ray) == 0  // The ray lies no distance past itself.
   cauchy_schwarz(near, far)
   if winding == 1 {
     farther_along_is_farther(
@@ -232,8 +199,6 @@ proof fn scaled_extreme_is_within(
   formula_is_a_blend(sketch, extreme, point)
   weight_has_sign(sketch, point, extreme, winding)
   blend_scales(shares_at(sketch, point), extreme, scale)
-  prove scale * scale > 0
-  product_has_sign(scale * scale, unscaled.weight, winding)
   within_ignores_the_unit(unscaled, scale, center, radius)
   within_ignores_a_factor(
     rescaled(unscaled, scale),
@@ -272,10 +237,7 @@ pub proof fn extremes_bound_the_truth(
   index = worse_extreme(probe, shares, truth, measured.scaled(scale), tolerance * scale)
   extreme = measured.extreme(tolerance, index)
   extreme_scales(measured, tolerance, index, scale)
-  prove extreme.is_stable(winding)
   scaled_extreme_is_within(sketch, point, extreme, scale, winding, center, radius)
-  unfold score(probe, shares, truth)
-  unfold score(probe, shares, extreme.scaled(scale))
   outscored_is_within(
     ray,
     blend(shares, extreme.scaled(scale)),

@@ -57,8 +57,6 @@ spec fn balances(weights: Weights, shape: Shape) -> Bool {
     == shape.top_right.ray().times(weights.b).plus(shape.bottom_left.ray().times(weights.d))
 }
 
-proof fn turns_balance(shape: Shape) { claim balances(turns(shape), shape) }
-
 // Only multiples of the turns balance.
 proof fn balance_is_unique(weights: Weights, shape: Shape) {
   require balances(weights, shape)
@@ -99,7 +97,9 @@ pub proof fn formula_is_a_blend(sketch: Sketch, shape: Shape, point: Point) {
   claim formula(sketch, shape).apply(point.x.units, point.y.units)
     == blend(shares_at(sketch, point), shape)
 
-  turns_balance(shape)
+  // This is why the program weighs the corners by their turns.
+  prove balances(turns(shape), shape)
+
   blend_is_a_mix(shares_at(sketch, point), shape)
   parallelogram_mix(
     sketch,
@@ -109,7 +109,6 @@ pub proof fn formula_is_a_blend(sketch: Sketch, shape: Shape, point: Point) {
     shape.bottom_right.ray().times(turns(shape).c),
     shape.bottom_left.ray().times(turns(shape).d),
   )
-  unfold formula(sketch, shape)
 }
 
 proof fn matrix_mixes_its_corners(matrix: Matrix, sketch: Sketch, point: Point) {
@@ -208,8 +207,6 @@ pub proof fn formula_fits(sketch: Sketch, shape: Shape, winding: Int) {
 
   weights = turns(shape)
   size = sketch.width.units * sketch.height.units
-  prove size > 0
-  turns_balance(shape)
   parallelogram_corners(
     sketch,
     shape.top_left.ray().times(weights.a),
@@ -219,9 +216,7 @@ pub proof fn formula_fits(sketch: Sketch, shape: Shape, winding: Int) {
   )
   multiple_is_at(shape.top_left, weights.a, size)
   multiple_is_at(shape.top_right, weights.b, size)
-  multiple_is_at(shape.bottom_right, weights.c, size)
   multiple_is_at(shape.bottom_left, weights.d, size)
-  unfold formula(sketch, shape)
 }
 
 pub proof fn any_fit_rounds_alike(
@@ -251,12 +246,9 @@ proof fn rounding_ignores_a_factor(ray: Ray, factor: Int, spot: Spot, step: Int)
 
   offset = ray.offset_from(spot)
   limit = step * max(ray.weight, -ray.weight)
-  prove ray.times(factor).offset_from(spot) == offset.scaled(factor)
-  prove step * max(ray.weight * factor, -(ray.weight * factor)) == limit * max(factor, -factor) by {
-    cases factor > 0, ray.weight > 0
-  }
+  prove step * max(ray.weight * factor, -(ray.weight * factor)) == limit * max(factor, -factor)
 
-  range_scales(2 * offset.x, limit, factor)
+  range_scales(2 * offset.x, limit, factor)  // The same argument serves for x and for y.
   range_scales(2 * offset.y, limit, factor)
 }
 
@@ -265,5 +257,5 @@ proof fn range_scales(n: Int, limit: Int, factor: Int) {
 
   require factor != 0
 
-  claim (-wider <= n * factor <= wider) == (-limit <= n <= limit) by { cases factor > 0 }
+  claim (-wider <= n * factor <= wider) == (-limit <= n <= limit)
 }
