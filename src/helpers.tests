@@ -1,7 +1,9 @@
 import ./geometry { Length, Point, Quad }
 
 // Takes each corner's x and y in whole millimeters, from the top left around to the bottom left.
-pub fn quad(coordinates: [Int; 8]) -> Quad {
+pub fn quad(coordinates: [Int]) -> Quad {
+  require coordinates.size == 8
+
   corners = [0, 2, 4, 6].map(at => {
     Point { x: Length(coordinates[at]), y: Length(coordinates[at + 1]) }.vertex()
   })

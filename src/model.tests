@@ -1,6 +1,5 @@
 // Compares what the command prints with a textbook solution: eight linear equations for the matrix,
 // solved in floating point. It shares no code or formula with the program.
-import arrays
 import ./geometry { Length, Sketch }
 import ./helpers { quad }
 import ./outline { Outline }
@@ -12,8 +11,8 @@ const float_error = 0.00001
 
 // Returns a to h, for the mapping from the unit square that takes (u, v) to
 // ((au + bv + c) / (gu + hv + 1), (du + ev + f) / (gu + hv + 1)).
-fn solve(corners: [F64; 8]) -> List<F64> {
-  var rows = List<[F64; 9]>()
+fn solve(corners: [F64]) -> List<F64> {
+  var rows = List<List<F64>>()
   for at, (u, v) in [(0.0, 0.0), (1.0, 0.0), (1.0, 1.0), (0.0, 1.0)] {
     x = corners[2 * at]
     y = corners[2 * at + 1]
@@ -23,7 +22,7 @@ fn solve(corners: [F64; 8]) -> List<F64> {
 
   for i in 0..8 {
     rows.swap(i, i + (rows[i..].find_max_by(row => row[i].abs()) else panic("rows are left")))
-    pivot = arrays.map(rows[i], value => value / rows[i][i])
+    pivot = rows[i].map(value => value / rows[i][i])
     for edit row in rows {
       factor = row[i]
       for k in 0..9 { row[k] -= factor * pivot[k] }
@@ -71,7 +70,7 @@ fn Job.corners(self) -> [Int; 8] {
 
 // The mapping for true corners that are off by these percentages of the tolerance.
 fn Job.true_matrix(self, errors: [Percent]) -> List<F64> {
-  var corners = arrays.map(@corners(), n => F64(n))
+  var corners = @corners().map(n => F64(n))
   for at, error in errors { corners[at] += F64(error * @tolerance) / 100.0 }
   solve(corners)
 }

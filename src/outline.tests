@@ -1,7 +1,6 @@
-import arrays
 import ./helpers { quad }
 
-fn problem(coordinates: [Int; 8], tolerance: Tolerance = 0) -> Problem? {
+fn problem(coordinates: [Int], tolerance: Tolerance = 0) -> Problem? {
   _ = Outline(quad(coordinates), tolerance) catch found { return found }
   none
 }
@@ -69,7 +68,7 @@ fn segments_cross(points: [Small; 8], p: Int, q: Int, r: Int, s: Int) -> Bool {
 }
 
 test "the verdict agrees with which segments cross" (points: [Small; 8]) {
-  found = problem(arrays.map(points, n => Int(n)))
+  found = problem(points.map(n => Int(n)))
 
   // An outline is convex exactly when its diagonals cross.
   expect (found is none | some(:nearly_in_line(_))) == segments_cross(points, 0, 4, 2, 6)
