@@ -96,3 +96,25 @@ test "a bad value is refused by its option's name" with scenarios {
     expect_refusal(run_command(sizes), 2, "--top-left")
   })
 }
+
+test "the largest numbers that can be read don't overflow" with scenarios {
+  most = "9223372036854.775807"
+  least = "-9223372036854.775808"
+  with_tool(() => {
+    run = mural(
+      "--sketch {most}x{most} --spacing 5e12 --tolerance 1e12",
+      "{least},{least} {most},{least} {most},{most} {least},{most}",
+    )
+
+    expect run.exit_code == 0
+    expect run.stdout.lines()[13].words().list()
+      == ["2", "2", most, most, "9223372036854.8", "9223372036854.8", "1414213562373.2"]
+  })
+}
+
+test "an error of one nanometer still counts in the bound" with scenarios {
+  with_tool(() => {
+    run = mural("--sketch 1x1 --spacing 1 --tolerance 0", "0,0 1e-6,0 1e-6,1e-6 0,1e-6")
+    expect run.stdout.lines()[3..5].map(line => line.last_bytes(10)) == ["0.0    0.0", "0.0    0.1"]
+  })
+}

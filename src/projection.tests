@@ -1,4 +1,4 @@
-import ./geometry { Tolerance }
+import ./geometry { Positive, Quad, Tolerance }
 import ./helpers { quad }
 
 fn projection(coordinates: [Int; 8], tolerance: Tolerance = 0) -> Projection {
@@ -38,4 +38,29 @@ test "a long, low wall magnifies errors along its length" {
 test "square roots round up" {
   expect [0, 1, 2, 4, 5, 9, 10].map(n => ceiling_sqrt(n)) == [0, 1, 2, 2, 3, 3, 4]
   expect ceiling_sqrt((i128(1) << 100) + 1) == (1 << 50) + 1
+}
+
+// Each corner is in its own quadrant, so that many of these outlines are accepted.
+test "no accepted outline makes a mark panic" (
+  sketch: Sketch,
+  reaches: [Positive; 8],
+  tolerance: Tolerance,
+  across: u8,
+  down: u8,
+) {
+  corners = Quad {
+    top_left: Point { x: -reaches[0], y: reaches[1] }.vertex(),
+    top_right: Point { x: reaches[2], y: reaches[3] }.vertex(),
+    bottom_right: Point { x: reaches[4], y: -reaches[5] }.vertex(),
+    bottom_left: Point { x: -reaches[6], y: -reaches[7] }.vertex(),
+  }
+
+  wall = Outline(corners, tolerance) catch _ { return }
+  point = Point {
+    x: sketch.width.mul_div(across, 255, :down) else panic("it's at most the width"),
+    y: sketch.height.mul_div(down, 255, :down) else panic("it's at most the height"),
+  }
+
+  // The whole wall could be off by the tolerance, so no bound can be less.
+  expect F64(Projection(sketch, wall).mark(point).bound) >= F64(tolerance)
 }

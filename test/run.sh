@@ -27,5 +27,11 @@ expect_exit 1 "$PROGRAM" --sketch 400x300 --spacing 50 --tolerance 2 \
 expect_text err 'crosses itself'
 test ! -s out
 
+# A 30 by 20 m wall with a mark every 200 mm has 151 by 101 marks.
+expect_exit 0 "$PROGRAM" --sketch 600x400 --spacing 4 --tolerance 5 \
+  --top-left 300,19800 --top-right 30100,20250 --bottom-right 29900,-150 --bottom-left 0,0
+test "$(awk 'NF == 7 && $1 ~ /^[0-9]+$/ { print $1, $2 }' out | sort -u | wc -l)" -eq 15251
+expect_text out '100     150       600       400  29900.0   -150.0    7.1'
+
 expect_exit 0 "$PROGRAM" --help
 expect_text out usage
