@@ -16,3 +16,12 @@
    explanation, and no marks.
 4. A sound outline isn't refused, whichever way my axes point.
 5. Every grid crossing is printed, once.
+
+## Other rules
+- A number with more than six decimal places, or beyond about 9.2e12 mm, is refused and never rounded.
+- The tolerance has no default, and may be 0. An option that's given twice is refused.
+- The sketch's size and the spacing are taken as exact.
+- Rows and columns count from 0. A mark that's halfway between two tenths goes to the even one.
+- Swapping both left corners with both right ones gives a mirrored mural and no warning, since that
+  can't be told from an axis that points the other way.
+- A grid may have any number of crossings. They're printed as they're worked out.
