@@ -86,3 +86,14 @@ pub proof fn true_mark_is_within_the_bound(
     matrix,
   )
 }
+
+// `Projection.mark` claims that a smaller bound fails for one of the extremes. This shows that each
+// of them could be the true outline.
+pub proof fn extremes_are_within_tolerance(outline: Outline, index: Int) {
+  require 0 <= index < 256
+  claim is_within_tolerance(
+    shape_of(outline.corners).extreme(outline.tolerance.units, index),
+    1,
+    outline,
+  )
+}
