@@ -53,6 +53,20 @@ test "columns widen to fit fractions and long numbers" with scenarios {
   })
 }
 
+test "a far edge keeps decimal places that the spacing doesn't have" with scenarios {
+  with_tool(() => {
+    run = mural("--sketch 215.9x279.45 --spacing 200 --tolerance 0", trapezoid)
+    expect run.stdout.lines()[13] == "  2       2     215.9    279.45  4000.0     0.0    0.0"
+  })
+}
+
+test "a fraction of a millimeter counts in the tolerance" with scenarios {
+  with_tool(() => {
+    run = mural("--sketch 400x300 --spacing 200 --tolerance 0.5", trapezoid)
+    expect run.stdout.lines()[3] == "  0       0         0         0  1000.0  3000.0    0.8"
+  })
+}
+
 fn expect_refusal(run: CommandResult, exit_code: u8, reason: Str) {
   expect run.exit_code == exit_code
   expect run.stdout == ""

@@ -1,10 +1,7 @@
 // Compares what the command prints with a textbook solution: eight linear equations for the matrix,
 // solved in floating point. It shares no code or formula with the program.
-import ./geometry { Length, Sketch }
-import ./helpers { quad }
-import ./outline { Outline }
-import ./projection { Projection }
-import ./report
+import server/scenarios { CommandResult, run_command }
+import ./main
 
 // This covers the model's own rounding. It's a ten-thousandth of the 0.1 mm that's printed.
 const float_error = 0.00001
@@ -51,46 +48,112 @@ fn distance(m: [F64], mark: Printed) -> F64 {
 }
 
 type Side = Int where 40 <= it <= 130
+type Spacing = Int where 30 <= it <= 140
 type Skew = Int where -700 <= it <= 700
 type Millimeters = Int where 0 <= it <= 25
 type Percent = Int where -100 <= it <= 100
+type Digit = Int where 0 <= it <= 9
+
+// The digits after a number's point. Each number has its own, so their places seldom agree.
+type Fraction = List<Digit> where it.size <= 6
+
+// A number as the user types it.
+fn typed(whole: Int, fraction: Fraction) -> Text {
+  if fraction.is_empty() { return "{whole}" }
+  "{whole}." + fraction.map(digit => "{digit}").join("")
+}
+
+fn float(text: Str) -> F64 { text.to_float() else panic("it's a number") }
+
+// This is exact for a length on the sketch, which has at most nine digits.
+fn nanometers(text: Str) -> Int {
+  (float(text) * 1e6).round().to_int() else panic("it's small")
+}
 
 // A 4 by 3 m wall with its corners moved. That always leaves it sound, so a refusal fails the test.
-data Job { width: Side, height: Side, skews: [Skew; 8], is_mirrored: Bool, tolerance: Millimeters }
+data Job {
+  width: (Side, Fraction),
+  height: (Side, Fraction),
+  spacing: (Spacing, Fraction),
+  tolerance: (Millimeters, Fraction),
+  skews: [(Skew, Fraction); 8],
+  is_reversed: [Bool; 2],  // whether x, and y, point the other way
+}
 
-fn Job.corners(self) -> [Int; 8] {
-  var corners = [0, 0, 4000, 0, 4000, 3000, 0, 3000]
-  for at in 0..8 {
-    corners[at] += @skews[at]
-    if @is_mirrored and at % 2 == 1 { corners[at] = -corners[at] }
-  }
-
-  corners
+// The eight coordinates, as they're typed.
+fn Job.corners(self) -> List<Text> {
+  rectangle = [0, 0, 4000, 0, 4000, 3000, 0, 3000]
+  List.filled_by(8, at => {
+    (skew, fraction) = @skews[at]
+    whole = rectangle[at] + skew
+    typed(if @is_reversed[at % 2] { -whole } else { whole }, fraction)
+  })
 }
 
 // The mapping for true corners that are off by these percentages of the tolerance.
 fn Job.true_matrix(self, errors: [Percent]) -> List<F64> {
-  var corners = @corners().map(n => F64(n))
-  for at, error in errors { corners[at] += F64(error * @tolerance) / 100.0 }
+  tolerance = float(typed(@tolerance.0, @tolerance.1))
+  var corners = @corners().map(text => float(text))
+  for at, error in errors { corners[at] += F64(error) * tolerance / 100.0 }
   solve(corners)
 }
 
+fn Job.output(self) -> Text {
+  corners = @corners()
+  arguments = "--sketch {typed(@width.0, @width.1)}x{typed(@height.0, @height.1)} "
+    + "--spacing {typed(@spacing.0, @spacing.1)} --tolerance {typed(@tolerance.0, @tolerance.1)} "
+    + "--top-left {corners[0]},{corners[1]} --top-right {corners[2]},{corners[3]} "
+    + "--bottom-right {corners[4]},{corners[5]} --bottom-left {corners[6]},{corners[7]}"
+
+  var run = CommandResult {}
+  scenarios.run(main.main, autostart: false, () => { run = run_command(arguments) })
+  expect run.exit_code == 0 and run.stderr == ""
+  run.stdout
+}
+
+// Steps along one side of the sketch, as you would with a ruler. All are in nanometers.
+fn grid_lines(length: Int, spacing: Int) -> List<Int> {
+  var lines = List<Int>(), position = 0
+  while position < length {
+    lines.push(position)
+    position += spacing
+  }
+
+  lines + [length]
+}
+
+// Runs the command, and expects each crossing once and in order, with nothing else in the table.
 fn Job.printed_marks(self) -> List<Printed> {
-  sketch = Sketch.read("{@width}x{@height}") else panic("both are positive")
-  wall = Outline(quad(@corners()), Length(@tolerance))
-  var output = ""
-  report.write_marks(Projection(sketch, wall), 37, text => output.add(text))
+  width = nanometers(typed(@width.0, @width.1))
+  height = nanometers(typed(@height.0, @height.1))
+  spacing = nanometers(typed(@spacing.0, @spacing.1))
+  lines = @output().lines().filter(line => not line.is_empty()).map(line => Text(line))
 
-  marks = output.lines().filter_map(line => {
-    [_, _, u, v, x, y, bound] = line.words().filter_map(word => word.to_float()) else return none
-    Printed { u: u / F64(@width), v: v / F64(@height), x, y, bound }
-  })
+  var marks = List<Printed>(), largest_bound = 0.0
+  for row, down in grid_lines(height, spacing) {
+    for column, across in grid_lines(width, spacing) {
+      cells = lines[2 + marks.size].words().list()
+      expect cells.size == 7
+      expect cells[..2] == ["{row}", "{column}"]
+      expect (nanometers(cells[2]), nanometers(cells[3])) == (across, down)
 
-  expect marks.size == (@width.ceil_div(37) + 1) * (@height.ceil_div(37) + 1)
+      largest_bound = max(largest_bound, float(cells[6]))
+      marks.push(Printed {
+        u: F64(across) / F64(width),
+        v: F64(down) / F64(height),
+        x: float(cells[4]),
+        y: float(cells[5]),
+        bound: float(cells[6]),
+      })
+    }
+  }
+
+  expect lines[2 + marks.size..] == ["The largest bound is {largest_bound.to_fixed(1)} mm."]
   marks
 }
 
-test "each printed mark is the measured corners' mark, to the nearest tenth" (job: Job) {
+test "each printed mark is the measured corners' mark, to the nearest tenth" (job: Job)
+    with scenarios {
   measured = job.true_matrix([0; 8])
   for mark in job.printed_marks() {
     (x, y) = miss(measured, mark)
@@ -101,7 +164,7 @@ test "each printed mark is the measured corners' mark, to the nearest tenth" (jo
 test "true corners within the tolerance keep each mark within its bound" (
   job: Job,
   trials: [[Percent; 8]; 10],
-) {
+) with scenarios {
   marks = job.printed_marks()
   for errors in trials {
     truth = job.true_matrix(errors)
@@ -109,7 +172,7 @@ test "true corners within the tolerance keep each mark within its bound" (
   }
 }
 
-test "each bound is the worst case, rounded up" (job: Job) {
+test "each bound is the worst case, rounded up" (job: Job) with scenarios {
   truths = List.filled_by(256, bits => {
     job.true_matrix(List.filled_by(8, at => if (bits >> at) % 2 == 0 { -100 } else { 100 }))
   })
