@@ -40,6 +40,7 @@ prints:
   doesn't cover the error of your own tape as you chalk the mark.
 
 It exits with 1 if the outline is refused, 2 for a wrong option, and 3 if the output couldn't be written.
+If a pipe's reader stops early, as `head` does, it ends quietly with 141.
 
 ## Refused outlines
 An outline gets an explanation and no marks if it crosses itself, caves inward or is unstable. It's

@@ -33,5 +33,32 @@ expect_exit 0 "$PROGRAM" --sketch 600x400 --spacing 4 --tolerance 5 \
 test "$(awk 'NF == 7 && $1 ~ /^[0-9]+$/ { print $1, $2 }' out | sort -u | wc -l)" -eq 15251
 expect_text out '100     150       600       400  29900.0   -150.0    7.1'
 
+# Prints the marks for a 400 by 300 mm sketch, with the spacing that's given.
+print_marks() {
+  timeout 60 "$PROGRAM" --sketch 400x300 --spacing "$1" --tolerance 2 \
+    --top-left 1000,3000 --top-right 3000,3000 --bottom-right 4000,0 --bottom-left 0,0
+}
+
+with_closed_output() { "$@" >&-; }
+with_full_disk() { "$@" > /dev/full; }
+
+# The first table fits in a buffer, so its loss only shows at the end. The second has 10^17 marks,
+# so the program has to notice as it goes.
+for spacing in 200 0.000001; do
+  expect_exit 3 with_closed_output print_marks "$spacing"
+  expect_text err 'the output is incomplete'
+
+  if [ -c /dev/full ]; then
+    expect_exit 3 with_full_disk print_marks "$spacing"
+    expect_text err 'the output is incomplete'
+  fi
+done
+
+# A reader that has seen enough ends the program quietly, as it would any other command.
+{ print_marks 0.000001 2> err || echo "$?" > code; } | head -n 4 > out
+expect_text out '1000.0  3000.0    2.9'
+test "$(cat code)" -eq 141
+test ! -s err
+
 expect_exit 0 "$PROGRAM" --help
 expect_text out usage
