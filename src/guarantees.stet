@@ -39,6 +39,7 @@ pub proof fn true_mapping_exists(sketch: Sketch, outline: Outline, truth: Shape,
 }
 
 // A mark is where the homography through the measured corners puts it, to the nearest 0.1 mm.
+// One that's halfway between two tenths goes to the even one.
 pub proof fn mark_is_the_nearest_tenth(
   projection: Projection,
   point: Point,
@@ -51,6 +52,7 @@ pub proof fn mark_is_the_nearest_tenth(
   require matrix.fits(projection.sketch, measured)
 
   claim matrix.apply(point.x.units, point.y.units).rounds_to(mark.spot(), 100_000)
+  claim matrix.apply(point.x.units, point.y.units).ties_to_even(mark.spot(), 100_000)
 
   perspective.any_fit_rounds_alike(matrix, projection.sketch, measured, point, mark.spot(), 100_000)
 }

@@ -150,6 +150,17 @@ pub spec fn Ray.rounds_to(self, spot: Spot, step: Int) -> Bool {
   @weight != 0 and -limit <= 2 * offset.x <= limit and -limit <= 2 * offset.y <= limit
 }
 
+// A coordinate that's halfway between two steps has gone to the even one.
+pub spec fn Ray.ties_to_even(self, spot: Spot, step: Int) -> Bool {
+  is_even_if_halfway(spot.x, @x, @weight, step) and is_even_if_halfway(spot.y, @y, @weight, step)
+}
+
+pub spec fn is_even_if_halfway(rounded: Int, coordinate: Int, weight: Int, step: Int) -> Bool {
+  offset = coordinate - rounded * weight
+  is_halfway = 2 * offset == step * weight or 2 * offset == -step * weight
+  not is_halfway or (step > 0 and rounded % (2 * step) == 0)
+}
+
 pub spec fn Spot.squared_length(self) -> Int { @x * @x + @y * @y }
 
 // The position is at most `radius` from the spot, in a straight line.

@@ -2,7 +2,7 @@
 import big { Integer }
 import ./geometry { Point, Sketch, Vertex }
 import ./homography { Homography, Image }
-import ./ideal { Ray, Spot, shape_of, spot_of }
+import ./ideal { Ray, Spot, is_even_if_halfway, shape_of, spot_of }
 import ./outline { Outline }
 import ./proofs/bounds
 import ./proofs/perspective { formula }
@@ -49,6 +49,8 @@ pub fn Projection.new(sketch: Sketch, outline: Outline) -> Projection {
 pub fn Projection.mark(self, point: Point) -> Mark {
   require @sketch.contains(point)
   claim bounds.image(@sketch, shape_of(@outline.corners), point).rounds_to(result.spot(), 100_000)
+  claim bounds.image(@sketch, shape_of(@outline.corners), point)
+    .ties_to_even(result.spot(), 100_000)
   claim result.bound >= 0
   claim every index in 0..256 {
     @extreme_image(index, point).is_within(result.spot(), result.radius())
@@ -107,6 +109,7 @@ fn nearest_tenth(coordinate: Integer, weight: Integer) -> Tenths {
   spec limit = 100_000 * max(weight.value(), -weight.value())
   claim weight.value() != 0
   claim -limit <= 2 * (coordinate.value() - result.units * 100_000 * weight.value()) <= limit
+  claim is_even_if_halfway(result.units * 100_000, coordinate.value(), weight.value(), 100_000)
 
   tenths = coordinate.div_rounded(weight.mul_int(nanometers_per_tenth), :half_even)
     else panic("a convex outline gives every point of the sketch a weight")

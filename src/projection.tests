@@ -18,6 +18,13 @@ test "a rectangular wall only scales the sketch, and marks round to the nearest 
   expect scaled.mark(Point { x: 12.344, y: 200 }) == Mark { x: 123.4, y: -666.7, bound: 0.1 }
 }
 
+test "a mark that's halfway between two tenths goes to the even one" {
+  scaled = projection([0, 0, 400, 0, 400, -300, 0, -300])
+  expect scaled.mark(Point { x: 0.25, y: 0.35 }) == Mark { x: 0.2, y: -0.4, bound: 0.1 }
+  expect scaled.mark(Point { x: 0.35, y: 0.25 }) == Mark { x: 0.4, y: -0.2, bound: 0.1 }
+  expect scaled.mark(Point { x: 0.250001, y: 0.349999 }) == Mark { x: 0.3, y: -0.3, bound: 0.1 }
+}
+
 // Blending the corners without perspective would put it at y = 1500.
 test "the sketch's center goes to where the wall's diagonals cross" {
   trapezoid = projection([1000, 0, 3000, 0, 4000, 3000, 0, 3000])

@@ -1,7 +1,7 @@
 // Why the program's formula is the homography: it takes the sketch's corners to the shape's, and
 // any matrix that does so gives the same positions.
 import /src/geometry { Point, Sketch }
-import /src/ideal { Matrix, Ray, Shape, Spot }
+import /src/ideal { Matrix, Ray, Shape, Spot, is_even_if_halfway }
 import ./between { Shares, blend }
 
 // Each corner's share is the area of the part of the sketch that lies opposite it, past the point.
@@ -233,11 +233,29 @@ pub proof fn any_fit_rounds_alike(
 
   claim ray.rounds_to(spot, step)
     == formula(sketch, shape).apply(point.x.units, point.y.units).rounds_to(spot, step)
+  claim ray.ties_to_even(spot, step)
+    == formula(sketch, shape).apply(point.x.units, point.y.units).ties_to_even(spot, step)
 
   factors = common_factors(matrix, sketch, shape, point)
   formula_is_a_blend(sketch, shape, point)
   rounding_ignores_a_factor(ray, factors.0, spot, step)
   rounding_ignores_a_factor(blend(shares_at(sketch, point), shape), factors.1, spot, step)
+  ties_ignore_a_factor(ray, factors.0, spot, step)
+  ties_ignore_a_factor(blend(shares_at(sketch, point), shape), factors.1, spot, step)
+}
+
+proof fn ties_ignore_a_factor(ray: Ray, factor: Int, spot: Spot, step: Int) {
+  require factor != 0
+  claim ray.times(factor).ties_to_even(spot, step) == ray.ties_to_even(spot, step)
+
+  halfway_scales(spot.x, ray.x, ray.weight, step, factor)
+  halfway_scales(spot.y, ray.y, ray.weight, step, factor)
+}
+
+proof fn halfway_scales(rounded: Int, coordinate: Int, weight: Int, step: Int, factor: Int) {
+  require factor != 0
+  claim is_even_if_halfway(rounded, coordinate * factor, weight * factor, step)
+    == is_even_if_halfway(rounded, coordinate, weight, step)
 }
 
 proof fn rounding_ignores_a_factor(ray: Ray, factor: Int, spot: Spot, step: Int) {
