@@ -121,6 +121,16 @@ pub spec fn Shape.is_near(self, other: Shape, tolerance: Int) -> Bool {
     and @bottom_left.is_near(other.bottom_left, tolerance)
 }
 
+// Neither x nor y is more than `reach` from 0.
+pub spec fn Spot.is_in_reach(self, reach: Int) -> Bool { @is_near(Spot { x: 0, y: 0 }, reach) }
+
+pub spec fn Shape.is_in_reach(self, reach: Int) -> Bool {
+  @top_left.is_in_reach(reach)
+    and @top_right.is_in_reach(reach)
+    and @bottom_right.is_in_reach(reach)
+    and @bottom_left.is_in_reach(reach)
+}
+
 // Homogeneous coordinates for the position (x / weight, y / weight).
 pub spec data Ray { x: Int, y: Int, weight: Int }
 

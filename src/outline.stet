@@ -27,12 +27,16 @@ pub type Outline {
   pub readonly extremes: List<Quad>,
 }
   claim shape_of(@corners).is_usable(@tolerance.units, @winding)
+  claim shape_of(@corners).is_in_reach(1 << 63)
   claim @extremes.size == 256
   claim every index in 0..256 {
     shape_of(@extremes[index]) == shape_of(@corners).extreme(@tolerance.units, index)
   }
 
 pub fn Outline.new(corners: Quad, tolerance: Tolerance) -> Outline {
+  proved require shape_of(corners).is_in_reach(1 << 63)  // Any corners that come from Points are.
+  claim never panics except ["deep recursion"]
+  claim terminates
   claim succeeds
     == (shape_of(corners).is_usable(tolerance.units, 1)
       or shape_of(corners).is_usable(tolerance.units, -1))

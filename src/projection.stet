@@ -6,6 +6,7 @@ import ./ideal { Ray, Spot, is_even_if_halfway, shape_of, spot_of }
 import ./outline { Outline }
 import ./proofs/bounds
 import ./proofs/perspective { formula }
+import ./proofs/ranges
 
 // Millimeters as they're printed.
 pub type Tenths = Decimal(1)
@@ -35,6 +36,8 @@ pub type Projection {
   }
 
 pub fn Projection.new(sketch: Sketch, outline: Outline) -> Projection {
+  claim never panics except ["deep recursion"]
+  claim terminates
   claim result.sketch == sketch, result.outline == outline
 
   Projection {
@@ -48,6 +51,11 @@ pub fn Projection.new(sketch: Sketch, outline: Outline) -> Projection {
 // src/guarantees.stet builds on these claims, to cover every outline within the tolerance.
 pub fn Projection.mark(self, point: Point) -> Mark {
   require @sketch.contains(point)
+
+  // The only recursion is in `big`, which splits long numbers in half.
+  claim never panics except ["deep recursion"]
+  claim terminates
+
   claim bounds.image(@sketch, shape_of(@outline.corners), point).rounds_to(result.spot(), 100_000)
   claim bounds.image(@sketch, shape_of(@outline.corners), point)
     .ties_to_even(result.spot(), 100_000)
@@ -63,6 +71,8 @@ pub fn Projection.mark(self, point: Point) -> Mark {
     not @extreme_image(index, point).is_within(result.spot(), result.radius() - 100_000)
   }
 
+  spec corners = shape_of(@outline.corners)
+  proof ranges.image_is_in_reach(@sketch, point, corners, @outline.winding, 1 << 63)
   image = @measured.apply(point)
   x = nearest_tenth(image.x, image.weight)
   y = nearest_tenth(image.y, image.weight)
@@ -81,6 +91,10 @@ pub fn Projection.mark(self, point: Point) -> Mark {
       or (0 <= worst < at
         and bounds.squared_tenths(@extreme_image(worst, point), spot_of(printed)) == farthest)
 
+    invariant farthest <= 1 << 100
+
+    spec pushed = corners.extreme(@outline.tolerance.units, at)
+    proof ranges.image_is_in_reach(@sketch, point, pushed, @outline.winding, 1 << 64)
     square = squared_tenths_between(printed, extreme.apply(point))
     if square > farthest {
       farthest = square
@@ -107,7 +121,10 @@ fn nanometers(length: Tenths) -> Integer {
 
 fn nearest_tenth(coordinate: Integer, weight: Integer) -> Tenths {
   spec limit = 100_000 * max(weight.value(), -weight.value())
-  claim weight.value() != 0
+  proved require weight.value() != 0,
+    ranges.is_in_reach(coordinate.value(), weight.value(), 1 << 63)
+  claim never panics except ["deep recursion"]
+  claim -(1 << 47) <= result.units <= 1 << 47
   claim -limit <= 2 * (coordinate.value() - result.units * 100_000 * weight.value()) <= limit
   claim is_even_if_halfway(result.units * 100_000, coordinate.value(), weight.value(), 100_000)
 
@@ -118,9 +135,12 @@ fn nearest_tenth(coordinate: Integer, weight: Integer) -> Tenths {
 
 // The square of the distance in tenths of a millimeter, rounded up.
 fn squared_tenths_between(vertex: Vertex, image: Image) -> i128 {
-  claim image.ray().weight != 0
+  proved require ranges.ray_is_in_reach(image.ray(), 1 << 64), spot_of(vertex).is_in_reach(1 << 64)
+  claim never panics except ["deep recursion"]
+  claim result <= 1 << 100
   claim result == bounds.squared_tenths(image.ray(), spot_of(vertex))
 
+  proof ranges.distance_is_limited(image.ray(), spot_of(vertex))
   offset = Vertex {
     x: image.x.sub(vertex.x.mul(image.weight)),
     y: image.y.sub(vertex.y.mul(image.weight)),
@@ -131,22 +151,33 @@ fn squared_tenths_between(vertex: Vertex, image: Image) -> i128 {
 }
 
 fn ceiling_quotient(dividend: Integer, divisor: Integer) -> i128 {
-  proved require dividend.value() >= 0, divisor.value() >= 0
-  claim divisor.value() > 0
+  proved require dividend.value() >= 0, divisor.value() > 0
+  proved require (dividend.value() + divisor.value() - 1) / divisor.value() <= 1 << 100
+  claim never panics except ["deep recursion"]
   claim result == (dividend.value() + divisor.value() - 1) / divisor.value()
 
   quotient = dividend.div_rounded(divisor, :ceiling)
     else panic("a convex outline gives every point of the sketch a weight")
+  prove 0 <= quotient.value() <= 1 << 100
   quotient.to_i128() else panic("two marks are less than 2^50 tenths apart")
 }
 
 // The least number whose square is at least `square`.
 fn ceiling_sqrt(square: i128) -> Int {
+  proved require square <= 1 << 120
+  claim never panics
+  claim terminates
   claim result >= 0, result * result >= square
   claim result == 0 or (result - 1) * (result - 1) < square
 
   var low = -1, high = 1
-  while i128(high) * high < square { high *= 2 }
+  while i128(high) * high < square {
+    invariant 1 <= high <= 1 << 61
+    decreases (1 << 61) - high
+
+    high *= 2
+  }
+
   while high - low > 1 {
     invariant -1 <= low < high, high * high >= square, low == -1 or low * low < square
 

@@ -24,7 +24,7 @@ pub proof fn squared_tenths_decide(ray: Ray, spot: Spot, tenths: Int) {
   claim ray.is_within(spot, tenths * 100_000) == (squared_tenths(ray, spot) <= tenths * tenths)
 }
 
-proof fn squares_keep_order(a: Int, b: Int) {
+pub proof fn squares_keep_order(a: Int, b: Int) {
   require 0 <= a <= b
   claim a * a <= b * b
 }
@@ -74,7 +74,7 @@ proof fn product_has_sign(share: Int, turn: Int, winding: Int) {
 }
 
 // No point of the sketch goes to infinity.
-proof fn weight_has_sign(sketch: Sketch, point: Point, shape: Shape, winding: Int) {
+pub proof fn weight_has_sign(sketch: Sketch, point: Point, shape: Shape, winding: Int) {
   require sketch.contains(point), shape.winds(winding)
   claim has_sign(blend(shares_at(sketch, point), shape).weight, winding)
 
