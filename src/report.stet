@@ -1,5 +1,5 @@
 // Words and lays out what the user reads.
-import ./geometry { Corner, Length, Point, Positive }
+import ./geometry { Corner, Point, Positive }
 import ./grid { Lines }
 import ./outline { Problem }
 import ./projection { Mark, Projection, Tenths }
@@ -27,7 +27,7 @@ pub fn write_marks<E>(projection: Projection, spacing: Positive, print: fn(Str) 
 
 const headings: List<Text> = ["row", "column", "sketch x", "sketch y", "wall x", "wall y", "bound"]
 
-data Crossing { row: Int, column: Int, point: Point, mark: Mark }
+data Crossing { row: Int, column: Int, mark: Mark }
 
 fn crossing_at(
   projection: Projection,
@@ -37,15 +37,15 @@ fn crossing_at(
   column: Int,
 ) -> Crossing {
   point = Point { x: columns.position(column), y: rows.position(row) }
-  Crossing { row, column, point, mark: projection.mark(point) }
+  Crossing { row, column, mark: projection.mark(point) }
 }
 
 fn cells(crossing: Crossing, rows: Lines, columns: Lines) -> List<Text> {
   [
     "{crossing.row}",
     "{crossing.column}",
-    sketch_text(crossing.point.x, columns),
-    sketch_text(crossing.point.y, rows),
+    sketch_text(crossing.column, columns),
+    sketch_text(crossing.row, rows),
     crossing.mark.x.text(),
     crossing.mark.y.text(),
     crossing.mark.bound.text(),
@@ -71,15 +71,46 @@ fn table_line(texts: [Text], widths: [Int]) -> Text {
 }
 
 // Uses as many decimal places as these lines need, and no more.
-fn sketch_text(position: Length, lines: Lines) -> Text {
-  unused_places = min(trailing_zeros(lines.length), trailing_zeros(lines.spacing))
-  text = position.text()
-  text[..text.size - unused_places].trim_suffix(".")
+fn sketch_text(line: Int, lines: Lines) -> Text {
+  require 0 <= line <= lines.last()
+  claim never panics
+  claim shows_exactly(result, lines.position(line).units, places_needed(lines))
+
+  places = places_needed(lines)
+  units = lines.position(line).units
+  whole = units / 1_000_000
+  if places == 0 { return "{whole}" }
+  "{whole}.{(units % 1_000_000 / last_place(places)).zero_pad(places)}"
 }
 
-fn trailing_zeros(length: Length) -> Int {
-  text = length.text()
-  text.size - (text.bytes.find_last_where(c => c != '0') else panic("it has a decimal point")) - 1
+// The text is this many nanometers in millimeters, and no digit has been cut off.
+spec fn shows_exactly(text: [u8], nanometers: Int, places: Int) -> Bool {
+  step = pow10(6 - places)
+  nanometers % step == 0 and text == fixed_point_text(nanometers / step, places)
+}
+
+type Places = Int where 0 <= it <= 6
+
+// What a 1 in the last decimal place is worth, in nanometers.
+table last_place(places: Places) -> Int {
+  0 => 1_000_000
+  1 => 100_000
+  2 => 10_000
+  3 => 1000
+  4 => 100
+  5 => 10
+  6 => 1
+}
+
+fn places_needed(lines: Lines) -> Places {
+  claim lines.length.units % last_place(result) == 0, lines.spacing.units % last_place(result) == 0
+
+  for places in 0..6 {
+    step = last_place(places)
+    if lines.length.units % step == 0 and lines.spacing.units % step == 0 { return places }
+  }
+
+  6
 }
 
 pub fn explanation(problem: Problem) -> Text {
