@@ -2,8 +2,9 @@
 //
 // A true corner needn't be at a whole nanometer. So `truth` is counted in units of 1/scale of a
 // nanometer, for any scale at all.
-import ./geometry { Point, Sketch }
+import ./geometry { Point, Positive, Sketch }
 import ./ideal { Matrix, Shape, shape_of }
+import ./listing
 import ./outline { Outline }
 import ./projection { Mark, Projection }
 import ./proofs/between
@@ -98,4 +99,19 @@ pub proof fn extremes_are_within_tolerance(outline: Outline, index: Int) {
     1,
     outline,
   )
+}
+
+// The table has a line for each row and column. This shows that those reach from edge to edge of
+// the sketch, that no two are at one position, and that none is missing between them.
+pub proof fn grid_covers_the_sketch(length: Positive, spacing: Positive, line: Int) {
+  spec last = listing.line_count(length, spacing) - 1
+  spec gap = listing.position(length, spacing, line + 1) - listing.position(length, spacing, line)
+
+  require 0 <= line
+
+  claim last >= 1
+  claim listing.position(length, spacing, 0) == 0,
+    listing.position(length, spacing, last) == length.units
+  claim if line < last { 0 < gap <= spacing.units }
+  claim if line + 1 < last { gap == spacing.units }
 }

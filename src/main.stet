@@ -44,7 +44,8 @@ fn main() -> u8 {
   }
 
   marks = Projection(options.sketch, wall)
-  io.with_stdout(add => report.write_marks(marks, options.spacing, text => add(text))) catch e {
+  report.print_marks(marks, options.spacing) catch e {
+    if e.reason is :closed { return 141 }  // The reader has seen enough, as `head` does.
     return io.report(3, "mural: the output is incomplete: {e}")
   }
 

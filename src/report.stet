@@ -1,65 +1,115 @@
-// Words and lays out what the user reads.
+// Words, lays out and prints what the user reads.
+import io
 import ./geometry { Corner, Point, Positive }
 import ./grid { Lines }
+import ./listing
 import ./outline { Problem }
-import ./projection { Mark, Projection, Tenths }
+import ./projection { Projection, Tenths }
 
-// Passes the table to `print` a piece at a time, so that a grid of any size fits in memory.
-pub fn write_marks<E>(projection: Projection, spacing: Positive, print: fn(Str) fails E) {
-  columns = Lines { length: projection.sketch.width, spacing }
-  rows = Lines { length: projection.sketch.height, spacing }
-  widths = column_widths(projection, rows, columns)
-  print("All lengths are in millimeters. Each true mark is within its bound of the one listed.\n\n")
-  print(table_line(headings, widths))
-
-  var largest_bound: Tenths = 0
-  for row in 0..=rows.last() {
-    if row > 0 { print("\n") }
-    for column in 0..=columns.last() {
-      crossing = crossing_at(projection, rows, columns, row, column)
-      largest_bound = max(largest_bound, crossing.mark.bound)
-      print(table_line(cells(crossing, rows, columns), widths))
-    }
+// Prints the table a line at a time, so that a grid of any size fits in memory. A write takes far
+// less time than a mark, so there's no buffer.
+pub fn print_marks(projection: Projection, spacing: Positive) {
+  claim never panics except ["deep recursion"]
+  claim if succeeds {
+    io.printed() == listing.whole_text(projection, spacing, column_widths(projection, spacing))
   }
 
-  print("\nThe largest bound is {largest_bound} mm.\n")
+  widths = column_widths(projection, spacing)
+  io.write_stdout(opening(widths))
+
+  var largest_bound: Tenths = 0
+  for row in 0..=rows(projection, spacing).last() {
+    invariant io.printed()
+      == listing.opening(widths) + listing.rows_text(projection, spacing, widths, row)
+    invariant largest_bound.units == listing.largest_in_rows(projection, spacing, row)
+
+    if row > 0 { io.write_stdout("\n") }
+    largest_in_row = print_row(projection, spacing, widths, row)
+    largest_bound = max(largest_bound, largest_in_row)
+  }
+
+  io.write_stdout("\nThe largest bound is {largest_bound} mm.\n")
+}
+
+// Returns the row's largest bound.
+fn print_row(projection: Projection, spacing: Positive, widths: [Int], row: Int) -> Tenths {
+  spec count = listing.line_count(projection.sketch.width, spacing)
+  proved require 0 <= row < listing.line_count(projection.sketch.height, spacing), widths.size == 7
+  claim never panics except ["deep recursion"]
+  claim if succeeds {
+    io.printed() == listing.row_text(projection, spacing, widths, row, count)
+  }
+
+  claim if succeeds {
+    result.units == listing.largest_in_row(projection, spacing, row, count)
+  }
+
+  var largest_bound: Tenths = 0
+  for column in 0..=columns(projection, spacing).last() {
+    invariant io.printed() == listing.row_text(projection, spacing, widths, row, column)
+    invariant largest_bound.units == listing.largest_in_row(projection, spacing, row, column)
+
+    crossing = crossing_at(projection, spacing, row, column)
+    largest_bound = max(largest_bound, crossing.bound)
+    io.write_stdout(table_line(crossing.cells, widths))
+  }
+
+  largest_bound
+}
+
+fn rows(projection: Projection, spacing: Positive) -> Lines {
+  Lines { length: projection.sketch.height, spacing }
+}
+
+fn columns(projection: Projection, spacing: Positive) -> Lines {
+  Lines { length: projection.sketch.width, spacing }
 }
 
 const headings: List<Text> = ["row", "column", "sketch x", "sketch y", "wall x", "wall y", "bound"]
 
-data Crossing { row: Int, column: Int, mark: Mark }
+fn opening(widths: [Int]) -> Text {
+  require widths.size == headings.size
+  claim result == listing.opening(widths)
 
-fn crossing_at(
-  projection: Projection,
-  rows: Lines,
-  columns: Lines,
-  row: Int,
-  column: Int,
-) -> Crossing {
-  point = Point { x: columns.position(column), y: rows.position(row) }
-  Crossing { row, column, mark: projection.mark(point) }
+  "All lengths are in millimeters. Each true mark is within its bound of the one listed.\n\n"
+    + table_line(headings, widths)
 }
 
-fn cells(crossing: Crossing, rows: Lines, columns: Lines) -> List<Text> {
-  [
-    "{crossing.row}",
-    "{crossing.column}",
-    sketch_text(crossing.column, columns),
-    sketch_text(crossing.row, rows),
-    crossing.mark.x.text(),
-    crossing.mark.y.text(),
-    crossing.mark.bound.text(),
+data Crossing { cells: List<Text>, bound: Tenths }
+
+fn crossing_at(projection: Projection, spacing: Positive, row: Int, column: Int) -> Crossing {
+  proved require 0 <= row < listing.line_count(projection.sketch.height, spacing)
+  proved require 0 <= column < listing.line_count(projection.sketch.width, spacing)
+  claim never panics except ["deep recursion"]
+  claim result.cells == listing.crossing_cells(projection, spacing, row, column)
+  claim result.bound == listing.mark_at(projection, spacing, row, column).bound
+
+  across = columns(projection, spacing)
+  down = rows(projection, spacing)
+  mark = projection.mark(Point { x: across.position(column), y: down.position(row) })
+  cells: List<Text> = [
+    "{row}",
+    "{column}",
+    sketch_text(column, across),
+    sketch_text(row, down),
+    mark.x.text(),
+    mark.y.text(),
+    mark.bound.text(),
   ]
+
+  Crossing { cells, bound: mark.bound }
 }
 
 // Every position is between those of the four corners, so theirs are the longest. A bound may be
 // longer than theirs, but it comes last, where it pushes nothing aside.
-fn column_widths(projection: Projection, rows: Lines, columns: Lines) -> List<Int> {
+pub fn column_widths(projection: Projection, spacing: Positive) -> List<Int> {
+  claim result.size == 7
+
   var widths: List<Int> = headings.map(heading => heading.size)
-  for row in [0, rows.last()] {
-    for column in [0, columns.last()] {
-      corner = crossing_at(projection, rows, columns, row, column)
-      for at, cell in cells(corner, rows, columns) { widths[at] = max(widths[at], cell.size) }
+  for row in [0, rows(projection, spacing).last()] {
+    for column in [0, columns(projection, spacing).last()] {
+      corner = crossing_at(projection, spacing, row, column)
+      for at, cell in corner.cells { widths[at] = max(widths[at], cell.size) }
     }
   }
 
@@ -67,6 +117,9 @@ fn column_widths(projection: Projection, rows: Lines, columns: Lines) -> List<In
 }
 
 fn table_line(texts: [Text], widths: [Int]) -> Text {
+  require texts.size == widths.size
+  claim result == listing.aligned(texts, widths)
+
   List.filled_by(texts.size, at => texts[at].pad_start(widths[at])).join("  ") + "\n"
 }
 
@@ -75,6 +128,7 @@ fn sketch_text(line: Int, lines: Lines) -> Text {
   require 0 <= line <= lines.last()
   claim never panics
   claim shows_exactly(result, lines.position(line).units, places_needed(lines))
+  claim result == listing.position_text(lines.length, lines.spacing, line)
 
   places = places_needed(lines)
   units = lines.position(line).units
