@@ -113,11 +113,14 @@ pub spec fn opening(widths: [Int]) -> [u8] {
     + aligned(["row", "column", "sketch x", "sketch y", "wall x", "wall y", "bound"], widths)
 }
 
+pub spec fn closing(largest_bound: Int) -> [u8] {
+  opaque
+  "\nThe largest bound is " + fixed_point_text(largest_bound, 1) + " mm.\n"
+}
+
 pub spec fn whole_text(projection: Projection, spacing: Positive, widths: [Int]) -> [u8] {
   rows = line_count(projection.sketch.height, spacing)
   opening(widths)
     + rows_text(projection, spacing, widths, rows)
-    + "\nThe largest bound is "
-    + fixed_point_text(largest_in_rows(projection, spacing, rows), 1)
-    + " mm.\n"
+    + closing(largest_in_rows(projection, spacing, rows))
 }

@@ -1,6 +1,8 @@
 import cli
 import io
 import ./geometry { Point, Positive, Quad, Sketch, Tolerance }
+import ./ideal { Shape, Spot, shape_of }
+import ./listing
 import ./outline { Outline }
 import ./projection { Projection }
 import ./report
@@ -27,7 +29,23 @@ Options is cli.Cli {
   bottom_left as "--bottom-left X,Y"
 }
 
+// The corners that were given, in nanometers.
+spec fn Options.shape(self) -> Shape {
+  Shape {
+    top_left: Spot { x: @top_left.x.units, y: @top_left.y.units },
+    top_right: Spot { x: @top_right.x.units, y: @top_right.y.units },
+    bottom_right: Spot { x: @bottom_right.x.units, y: @bottom_right.y.units },
+    bottom_left: Spot { x: @bottom_left.x.units, y: @bottom_left.y.units },
+  }
+}
+
+spec fn Options.is_usable(self) -> Bool {
+  @shape().is_usable(@tolerance.units, 1) or @shape().is_usable(@tolerance.units, -1)
+}
+
 fn Options.corners(self) -> Quad {
+  claim shape_of(result) == @shape()
+
   Quad {
     top_left: @top_left.vertex(),
     top_right: @top_right.vertex(),
@@ -37,7 +55,41 @@ fn Options.corners(self) -> Quad {
 }
 
 fn main() -> u8 {
+  // `run` gets the options just as they were read, and decides the output and the exit code.
+  claim after cli.read<Options>(_, _, _, _, _) returned given { run(given) returned _ }
+  claim every run(_) returned code { result == code }
+  claim run.calls.size <= 1
+  claim never uses Stdout except [cli.read, cli.report, run]
+
   options = cli.read<Options>("mural", reject_repeats: true) catch e { return cli.report(e) }
+  run(options)
+}
+
+fn run(options: Options) -> u8 {
+  claim never panics except ["deep recursion"]
+
+  // A bad outline gets an explanation and no marks, and a sound one isn't refused.
+  claim (result == 1) == (not options.is_usable())
+  claim if result == 1 { io.print_error called and io.printed() == [] }
+
+  // The exit code says whether all of the output was written.
+  claim (result is 3 | 141) == (io.write_stdout failed _)
+  claim result is 0 | 1 | 3 | 141
+
+  // The table is for the very sketch, spacing, corners and tolerance that were given.
+  claim if result == 0 {
+    any Projection.new(_, _) returned marks {
+      marks.sketch == options.sketch
+        and shape_of(marks.outline.corners) == options.shape()
+        and marks.outline.tolerance == options.tolerance
+        and io.printed() == listing.whole_text(
+          marks,
+          options.spacing,
+          report.column_widths(marks, options.spacing),
+        )
+    }
+  }
+
   wall = Outline(options.corners(), options.tolerance) catch problem {
     io.print_error("mural: {report.explanation(problem)}")
     return 1

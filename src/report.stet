@@ -28,7 +28,13 @@ pub fn print_marks(projection: Projection, spacing: Positive) {
     largest_bound = max(largest_bound, largest_in_row)
   }
 
-  io.write_stdout("\nThe largest bound is {largest_bound} mm.\n")
+  // Without these steps, the proof only just passes.
+  spec count = listing.line_count(projection.sketch.height, spacing)
+  prove io.printed()
+    == listing.opening(widths) + listing.rows_text(projection, spacing, widths, count)
+  prove largest_bound.units == listing.largest_in_rows(projection, spacing, count)
+
+  io.write_stdout(closing(largest_bound))
 }
 
 // Returns the row's largest bound.
@@ -73,6 +79,12 @@ fn opening(widths: [Int]) -> Text {
 
   "All lengths are in millimeters. Each true mark is within its bound of the one listed.\n\n"
     + table_line(headings, widths)
+}
+
+fn closing(largest_bound: Tenths) -> Text {
+  claim result == listing.closing(largest_bound.units)
+
+  "\nThe largest bound is {largest_bound} mm.\n"
 }
 
 data Crossing { cells: List<Text>, bound: Tenths }
