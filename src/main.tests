@@ -87,6 +87,44 @@ test "a bad outline gets an explanation and no marks" with scenarios {
   with_tool(() => expect_refusal(mural(sizes, bad.corners), 1, bad.reason))
 }
 
+test "an explanation names the corner that's at fault" with scenarios {
+  with_tool(() => {
+    expect_refusal(mural(sizes, "70,70 100,0 100,100 0,100"), 1, "at the top-left corner")
+    expect_refusal(mural(sizes, "0,0 30,70 100,100 0,100"), 1, "at the top-right corner")
+    expect_refusal(mural(sizes, "0,0 100,0 100,100 70,30"), 1, "at the bottom-left corner")
+    expect_refusal(
+      mural(sizes, "50,49.9 100,0 100,100 0,100"),
+      1,
+      "the bottom-left, top-left and top-right corners are so nearly",
+    )
+    expect_refusal(
+      mural(sizes, "0,0 53,47 100,100 0,100"),
+      1,
+      "within the tolerance, the top-left, top-right and bottom-right",
+    )
+  })
+}
+
+test "no option has a default" with scenarios {
+  options: List<Text> = [
+    "--sketch 400x300",
+    "--spacing 200",
+    "--tolerance 2",
+    "--top-left 1000,3000",
+    "--top-right 3000,3000",
+    "--bottom-right 4000,0",
+    "--bottom-left 0,0",
+  ]
+
+  with_tool(() => {
+    expect run_command(options.join(" ")).exit_code == 0
+    for left_out in options {
+      run = run_command(options.filter(option => option != left_out).join(" "))
+      expect_refusal(run, 2, left_out.cut(' ').0)
+    }
+  })
+}
+
 test "a bad value is refused by its option's name" with scenarios {
   with_tool(() => {
     for sketch in ["400", "0x300", "400x-3", "400x300x2", "nanx1"] {
@@ -102,7 +140,7 @@ test "a bad value is refused by its option's name" with scenarios {
       expect_refusal(mural(options, trapezoid), 2, "--tolerance")
     }
 
-    for corner in ["1", "1,", "1,2,3", "a,b", "0.0000001,0"] {
+    for corner in ["1", "1,", "1,2,3", "a,b", "0.0000001,0", "9223372036854.775808,0"] {
       expect_refusal(mural(sizes, trapezoid.replace("4000,0", corner)), 2, "--bottom-right")
     }
 

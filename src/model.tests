@@ -134,6 +134,7 @@ fn Job.printed_marks(self) -> List<Printed> {
     for column, across in grid_lines(width, spacing) {
       cells = lines[2 + marks.size].words().list()
       expect cells.size == 7
+      expect lines[2 + marks.size].size == lines[1].size  // It lines up with the headings.
       expect cells[..2] == ["{row}", "{column}"]
       expect (nanometers(cells[2]), nanometers(cells[3])) == (across, down)
 
