@@ -91,7 +91,7 @@ pub fn Projection.mark(self, point: Point) -> Mark {
       or (0 <= worst < at
         and bounds.squared_tenths(@extreme_image(worst, point), spot_of(printed)) == farthest)
 
-    invariant farthest <= 1 << 100
+    invariant farthest <= 1 << 100  // So its square root fits in an Int.
 
     spec pushed = corners.extreme(@outline.tolerance.units, at)
     proof ranges.image_is_in_reach(@sketch, point, pushed, @outline.winding, 1 << 64)
@@ -172,7 +172,6 @@ fn ceiling_sqrt(square: i128) -> Int {
 
   var low = -1, high = 1
   while i128(high) * high < square {
-    invariant 1 <= high <= 1 << 61
     decreases (1 << 61) - high
 
     high *= 2

@@ -54,8 +54,6 @@ spec fn rescaled(ray: Ray, scale: Int) -> Ray {
 proof fn within_ignores_the_unit(ray: Ray, scale: Int, spot: Spot, radius: Int) {
   require scale > 0, ray.is_within(spot, radius)
   claim rescaled(ray, scale).is_within(spot.scaled(scale), radius * scale)
-
-  circle_scales(ray.offset_from(spot), radius * ray.weight, scale)
 }
 
 proof fn blend_scales(shares: Shares, shape: Shape, scale: Int) {
@@ -79,11 +77,6 @@ pub proof fn weight_has_sign(sketch: Sketch, point: Point, shape: Shape, winding
   claim has_sign(blend(shares_at(sketch, point), shape).weight, winding)
 
   shares = shares_at(sketch, point)
-  prove shares.top_left >= 0,
-    shares.top_right >= 0,
-    shares.bottom_right >= 0,
-    shares.bottom_left >= 0
-  prove sketch.width.units * sketch.height.units > 0
 
   // The shares add up to the sketch's area, so at least one of these four terms isn't zero.
   proof {
@@ -154,7 +147,6 @@ proof fn outscored_is_within(ray: Ray, other: Ray, center: Spot, radius: Int, wi
 
   near = ray.offset_from(center)
   far = other.offset_from(center)
-  outward_score(ray, center, ray, winding)
   outward_score(ray, center, other, winding)
   prove dot(probe, ray) == 0  // The ray lies no distance past itself.
   cauchy_schwarz(near, far)

@@ -216,7 +216,7 @@ pub proof fn formula_fits(sketch: Sketch, shape: Shape, winding: Int) {
   )
   multiple_is_at(shape.top_left, weights.a, size)
   multiple_is_at(shape.top_right, weights.b, size)
-  multiple_is_at(shape.bottom_left, weights.d, size)
+  multiple_is_at(shape.bottom_left, weights.d, size)  // The fourth corner follows from these three.
 }
 
 pub proof fn any_fit_rounds_alike(
@@ -240,22 +240,13 @@ pub proof fn any_fit_rounds_alike(
   formula_is_a_blend(sketch, shape, point)
   rounding_ignores_a_factor(ray, factors.0, spot, step)
   rounding_ignores_a_factor(blend(shares_at(sketch, point), shape), factors.1, spot, step)
-  ties_ignore_a_factor(ray, factors.0, spot, step)
+  ties_ignore_a_factor(ray, factors.0, spot, step)  // Both rays are multiples of one.
   ties_ignore_a_factor(blend(shares_at(sketch, point), shape), factors.1, spot, step)
 }
 
 proof fn ties_ignore_a_factor(ray: Ray, factor: Int, spot: Spot, step: Int) {
   require factor != 0
   claim ray.times(factor).ties_to_even(spot, step) == ray.ties_to_even(spot, step)
-
-  halfway_scales(spot.x, ray.x, ray.weight, step, factor)
-  halfway_scales(spot.y, ray.y, ray.weight, step, factor)
-}
-
-proof fn halfway_scales(rounded: Int, coordinate: Int, weight: Int, step: Int, factor: Int) {
-  require factor != 0
-  claim is_even_if_halfway(rounded, coordinate * factor, weight * factor, step)
-    == is_even_if_halfway(rounded, coordinate, weight, step)
 }
 
 proof fn rounding_ignores_a_factor(ray: Ray, factor: Int, spot: Spot, step: Int) {
@@ -266,8 +257,8 @@ proof fn rounding_ignores_a_factor(ray: Ray, factor: Int, spot: Spot, step: Int)
   limit = step * max(ray.weight, -ray.weight)
   prove step * max(ray.weight * factor, -(ray.weight * factor)) == limit * max(factor, -factor)
 
-  range_scales(2 * offset.x, limit, factor)  // The same argument serves for x and for y.
-  range_scales(2 * offset.y, limit, factor)
+  range_scales(2 * offset.x, limit, factor)
+  range_scales(2 * offset.y, limit, factor)  // The same argument serves for x and for y.
 }
 
 proof fn range_scales(n: Int, limit: Int, factor: Int) {

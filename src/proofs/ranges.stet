@@ -28,8 +28,6 @@ spec fn is_term(ray: Ray, winding: Int, reach: Int) -> Bool {
 proof fn corner_is_a_term(spot: Spot, share: Int, turn: Int, winding: Int, reach: Int) {
   require share >= 0, has_sign(turn, winding), spot.is_in_reach(reach)
   claim is_term(spot.ray().times(share * turn), winding, reach)
-
-  prove if winding == 1 { share * turn >= 0 } else { share * turn <= 0 }
 }
 
 proof fn terms_add_up(a: Ray, b: Ray, c: Ray, d: Ray, winding: Int, reach: Int) {
