@@ -56,6 +56,7 @@ fn Options.corners(self) -> Quad {
 
 fn main() -> u8 {
   // `run` gets the options just as they were read, and decides the output and the exit code.
+  claim cli.read<Options>(_, _, _, _, _) called
   claim after cli.read<Options>(_, _, _, _, _) returned given { run(given) returned _ }
   claim every run(_) returned code { result == code }
   claim run.calls.size <= 1
