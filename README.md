@@ -54,16 +54,36 @@ case is always one of the 256 extremes. The program maps each crossing through a
 integers, and rounds the largest distance up. That takes about a second for 10,000 marks.
 
 ## What's proved and what's tested
-Proved, for the marks and bounds as they're computed (src/guarantees.stet has the main statements):
+The proofs run from the options, once they've been read as numbers, to the bytes that are printed and
+the exit code. The main statements are on `run` in src/main.stet, and in src/guarantees.stet.
+src/listing.stet spells out the table.
+
+Proved:
 - **The bound holds.** If the true corners are within the tolerance, the true mark is within the bound,
   rounding included. The proof covers true corners at any fraction of a millimeter, however fine, and
   any matrix that takes the sketch's corners to them.
 - **The bound is tight.** One that was 0.1 mm smaller wouldn't hold.
-- Each mark is where the homography through the measured corners puts it, to the nearest 0.1 mm.
-- An outline is accepted exactly when it and its extremes pass the checks above. Then no outline within
-  the tolerance crosses itself, caves inward or has three corners in line.
-- The grid's lines are at each multiple of the spacing and on the far edge, with none missed or repeated.
+- **The marks are right.** Each is where the homography through the measured corners puts it, to the
+  nearest 0.1 mm. One that's halfway between two tenths goes to the even one.
+- **The right outlines are refused.** An outline is accepted exactly when it and its extremes pass the
+  checks above. Then no outline within the tolerance crosses itself, caves inward or has three corners
+  in line. Any other gets a message, no marks and exit code 1.
+- **Every crossing is printed once.** For an accepted outline, exit code 0 means that the whole table
+  was printed, for the very sketch, spacing, corners and tolerance that were read. It has the crossings
+  in order, each with its row, column, exact sketch position, mark and bound, and then the largest
+  bound. The grid's lines are at each multiple of the spacing and on the far edge.
+- **It doesn't stop partway,** unless a write fails, and then it exits with 3 or 141. Checking the
+  outline and working out each mark always finish, and nothing after reading the options panics.
 
-Only tested: reading the options, printing every crossing with its numbers in the right columns,
-choosing the right explanation, and that an accepted outline never makes the program stop with a
-panic. The tests compare printed marks and bounds with a separate solution by Gaussian elimination.
+The last of those doesn't cover running out of memory, or of stack in the big-number library, which
+recurses to split very long numbers. It takes the system's writes not to panic or hang.
+
+Only tested:
+- Reading the options: which text becomes which number, and what's refused with exit code 2.
+- Which explanation is given, and its wording.
+- That the columns line up. The proof allows any padding.
+- That a closed pipe gives 141, and other lost output gives 3 and a message.
+
+The tests also run the whole command on drawn jobs, with up to six decimal places in each number. They
+check every line of the table, and compare its marks and bounds with a separate solution by Gaussian
+elimination.
