@@ -62,3 +62,14 @@ test ! -s err
 
 expect_exit 0 "$PROGRAM" --help
 expect_text out usage
+
+# The help is output too.
+for flag in --help -h; do
+  expect_exit 3 with_closed_output "$PROGRAM" "$flag"
+  expect_text err 'the output is incomplete'
+
+  if [ -c /dev/full ]; then
+    expect_exit 3 with_full_disk "$PROGRAM" "$flag"
+    expect_text err 'the output is incomplete'
+  fi
+done
