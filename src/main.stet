@@ -62,6 +62,10 @@ fn main() -> u8 {
   claim run.calls.size <= 1
   claim never uses Stdout except [cli.read, cli.report, run]
 
+  // Whatever is printed, the exit code says whether it was lost. `Console` can't tell its caller.
+  claim Console.print never called and Console.line never called
+  claim (result is 3 | 141) == (io.write_stdout failed _)
+
   options = cli.read<Options>("mural", reject_repeats: true) catch e { return cli.report(e) }
   run(options)
 }
