@@ -59,15 +59,31 @@ fn main() -> u8 {
   claim cli.read<Options>(_, _, _, _, _) called
   claim after cli.read<Options>(_, _, _, _, _) returned given { run(given) returned _ }
   claim every run(_) returned code { result == code }
-  claim run.calls.size <= 1
-  claim never uses Stdout except [cli.read, cli.report, run]
+  claim run.calls.size + print_help.calls.size <= 1
+  claim never uses Stdout except [cli.read, cli.report, print_help, run]
 
   // Whatever is printed, the exit code says whether it was lost. `Console` can't tell its caller.
   claim Console.print never called and Console.line never called
   claim (result is 3 | 141) == (io.write_stdout failed _)
 
-  options = cli.read<Options>("mural", reject_repeats: true) catch e { return cli.report(e) }
+  options = cli.read<Options>("mural", reject_repeats: true, prints_help: false) catch e {
+    return if e.reason is :help { print_help(e.help) } else { cli.report(e) }
+  }
+
   run(options)
+}
+
+fn print_help(lines: [LogLine]) -> u8 {
+  for line in lines {
+    io.write_stdout("{line.unquoted()}\n") catch e { return report_lost_output(e) }
+  }
+
+  0
+}
+
+fn report_lost_output(e: io.Error) -> u8 {
+  if e.reason is :closed { return 141 }  // The reader has seen enough, as `head` does.
+  io.report(3, "mural: the output is incomplete: {e}")
 }
 
 fn run(options: Options) -> u8 {
@@ -101,10 +117,7 @@ fn run(options: Options) -> u8 {
   }
 
   marks = Projection(options.sketch, wall)
-  report.print_marks(marks, options.spacing) catch e {
-    if e.reason is :closed { return 141 }  // The reader has seen enough, as `head` does.
-    return io.report(3, "mural: the output is incomplete: {e}")
-  }
+  report.print_marks(marks, options.spacing) catch e { return report_lost_output(e) }
 
   0
 }

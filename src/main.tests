@@ -125,6 +125,19 @@ test "no option has a default" with scenarios {
   })
 }
 
+test "the help is printed whole, in place of the marks" with scenarios {
+  with_tool(() => {
+    help = run_command("--help")
+    lines = help.stdout.lines()
+    expect help.exit_code == 0 and help.stderr == ""
+    expect lines.size == 11
+    expect lines[0] == "usage: mural [options]"
+    expect lines[3] == "  --sketch WIDTHxHEIGHT  the sketch's size, such as 420x297 (required)"
+    expect lines[10] == "  -h, --help"
+    expect mural("{sizes} -h", trapezoid) == help
+  })
+}
+
 test "a bad value is refused by its option's name" with scenarios {
   with_tool(() => {
     for sketch in ["400", "0x300", "400x-3", "400x300x2", "nanx1"] {
