@@ -55,8 +55,8 @@ integers, and rounds the largest distance up. That takes about a second for 10,0
 
 ## What's proved and what's tested
 The proofs run from the options, once they've been read as numbers, to the bytes that are printed and
-the exit code. The main statements are on `run` in src/main.stet, and in src/guarantees.stet.
-src/listing.stet spells out the table.
+the exit code. The main statements are on `main` and `run` in src/main.stet, and in
+src/guarantees.stet. src/listing.stet spells out the table.
 
 Proved:
 - **The bound holds.** If the true corners are within the tolerance, the true mark is within the bound,
@@ -72,16 +72,18 @@ Proved:
   was printed, for the very sketch, spacing, corners and tolerance that were read. It has the crossings
   in order, each with its row, column, exact sketch position, mark and bound, and then the largest
   bound. The grid's lines are at each multiple of the spacing and on the far edge.
-- **It doesn't stop partway,** unless a write fails, and then it exits with 3 or 141. Checking the
-  outline and working out each mark always finish, and nothing after reading the options panics.
+- **It doesn't stop partway,** unless a write fails, and then it exits with 3 or 141. That goes for the
+  help too. Checking the outline and working out each mark always finish, and nothing after reading the
+  options panics or quits early.
 
 The last of those doesn't cover running out of memory, or of stack in the big-number library, which
 recurses to split very long numbers. It takes the system's writes not to panic or hang.
 
 Only tested:
 - Reading the options: which text becomes which number, and what's refused with exit code 2.
-- Which explanation is given, and its wording.
+- Which explanation is given, its wording, and the help's.
 - That the columns line up. The proof allows any padding.
+- That laying out and printing the table comes to an end.
 - That a closed pipe gives 141, and other lost output gives 3 and a message.
 
 The tests also run the whole command on drawn jobs, with up to six decimal places in each number. They

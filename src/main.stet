@@ -1,5 +1,6 @@
 import cli
 import io
+import tasks
 import ./geometry { Point, Positive, Quad, Sketch, Tolerance }
 import ./ideal { Shape, Spot, shape_of }
 import ./listing
@@ -65,6 +66,10 @@ fn main() -> u8 {
   // Whatever is printed, the exit code says whether it was lost. `Console` can't tell its caller.
   claim Console.print never called and Console.line never called
   claim (result is 3 | 141) == (io.write_stdout failed _)
+
+  // The claims about the exit code only cover a call that returns, so nothing else may end it.
+  claim tasks.Exit.quit never called
+  claim never panics except ["deep recursion"]
 
   options = cli.read<Options>("mural", reject_repeats: true, prints_help: false) catch e {
     return if e.reason is :help { print_help(e.help) } else { cli.report(e) }
