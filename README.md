@@ -34,6 +34,7 @@ prints:
 - All lengths are in millimeters, with up to six decimal places.
 - Each corner is X,Y from any one origin, along a level x and a plumb y. y may point up or down. The
   marks use the same origin and axes.
+- Check each corner's name. Swapped names can mirror or turn the mural, with no warning.
 - `--spacing` is measured on the sketch, from its top left. The right and bottom edges are always lines.
 - `--tolerance` is how far off each corner's x and each corner's y may be.
 - `bound` is a straight-line distance from the listed position. It takes the wall to be flat, and
@@ -82,7 +83,7 @@ recurses to split very long numbers. It takes the system's writes not to panic o
 Only tested:
 - Reading the options: which text becomes which number, and what's refused with exit code 2.
 - Which explanation is given, its wording, and the help's.
-- That the columns line up. The proof allows any padding.
+- That the columns line up, apart from a bound of 1000 mm or more. The proof allows any padding.
 - That laying out and printing the table comes to an end.
 - That a closed pipe gives 141, and other lost output gives 3 and a message.
 

@@ -67,6 +67,27 @@ test "a fraction of a millimeter counts in the tolerance" with scenarios {
   })
 }
 
+// NOTES.md asks the owner whether this should be refused.
+test "a long, low wall is accepted, and its bound is printed whole" with scenarios {
+  with_tool(() => {
+    run = mural("--sketch 400x300 --spacing 200 --tolerance 5", "0,300 100000,300 100000,0 0,0")
+    expect run.exit_code == 0
+    expect run.stdout.lines()[3..5] == [
+      "  0       0         0         0       0.0   300.0    7.1",
+      "  0       1       200         0   50000.0   300.0  1671.8",
+    ]
+  })
+}
+
+// NOTES.md asks the owner whether this should be refused.
+test "corners are taken as they're named, even if that turns the mural" with scenarios {
+  with_tool(() => {
+    run = mural(sizes, "1000,3000 0,0 4000,0 3000,3000")  // Top right and bottom left are swapped.
+    expect run.exit_code == 0 and run.stderr == ""
+    expect run.stdout.lines()[5] == "  0       2       400         0     0.0     0.0    2.9"
+  })
+}
+
 fn expect_refusal(run: CommandResult, exit_code: u8, reason: Str) {
   expect run.exit_code == exit_code
   expect run.stdout == ""
