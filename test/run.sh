@@ -42,17 +42,21 @@ print_marks() {
 with_closed_output() { "$@" >&-; }
 with_full_disk() { "$@" > /dev/full; }
 
-# The first table fits in a buffer, so its loss only shows at the end. The second has 10^17 marks,
-# so the program has to notice as it goes.
-for spacing in 200 0.000001; do
-  expect_exit 3 with_closed_output print_marks "$spacing"
+expect_loss_is_reported() {
+  expect_exit 3 with_closed_output "$@"
   expect_text err 'the output is incomplete'
 
   if [ -c /dev/full ]; then
-    expect_exit 3 with_full_disk print_marks "$spacing"
+    expect_exit 3 with_full_disk "$@"
     expect_text err 'the output is incomplete'
   fi
-done
+}
+
+# The second table has 10^17 marks, so the program has to notice as it goes.
+expect_loss_is_reported print_marks 200
+expect_loss_is_reported print_marks 0.000001
+expect_loss_is_reported "$PROGRAM" --help
+expect_loss_is_reported "$PROGRAM" -h
 
 # A reader that has seen enough ends the program quietly, as it would any other command.
 { print_marks 0.000001 2> err || echo "$?" > code; } | head -n 4 > out
@@ -62,14 +66,3 @@ test ! -s err
 
 expect_exit 0 "$PROGRAM" --help
 expect_text out usage
-
-# The help is output too.
-for flag in --help -h; do
-  expect_exit 3 with_closed_output "$PROGRAM" "$flag"
-  expect_text err 'the output is incomplete'
-
-  if [ -c /dev/full ]; then
-    expect_exit 3 with_full_disk "$PROGRAM" "$flag"
-    expect_text err 'the output is incomplete'
-  fi
-done
