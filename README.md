@@ -73,16 +73,17 @@ Proved:
   was printed, for the very sketch, spacing, corners and tolerance that were read. It has the crossings
   in order, each with its row, column, exact sketch position, mark and bound, and then the largest
   bound. The grid's lines are at each multiple of the spacing and on the far edge.
-- **It doesn't stop partway,** unless a write fails, and then it exits with 3 or 141. That goes for the
-  help too. Checking the outline and working out each mark always finish, and nothing after reading the
-  options panics or quits early.
+- **It doesn't stop partway.** Checking the outline and working out each mark always finish, and nothing
+  after reading the options panics or quits early. It exits with 3 or 141 exactly when a write of the
+  table or the help fails.
 
 The last of those doesn't cover running out of memory, or of stack in the big-number library, which
 recurses to split very long numbers. It takes the system's writes not to panic or hang.
 
 Only tested:
 - Reading the options: which text becomes which number, and what's refused with exit code 2.
-- Which explanation is given, its wording, and the help's.
+- Which explanation is given, and its wording.
+- What the help says, and that all of it is printed.
 - That the columns line up, apart from a bound of 1000 mm or more. The proof allows any padding.
 - That laying out and printing the table comes to an end.
 - That a closed pipe gives 141, and other lost output gives 3 and a message.
