@@ -67,7 +67,6 @@ test "a fraction of a millimeter counts in the tolerance" with scenarios {
   })
 }
 
-// NOTES.md asks the owner whether this should be refused.
 test "a long, low wall is accepted, and its bound is printed whole" with scenarios {
   with_tool(() => {
     run = mural("--sketch 400x300 --spacing 200 --tolerance 5", "0,300 100000,300 100000,0 0,0")
@@ -79,7 +78,6 @@ test "a long, low wall is accepted, and its bound is printed whole" with scenari
   })
 }
 
-// NOTES.md asks the owner whether this should be refused.
 test "corners are taken as they're named, even if that turns the mural" with scenarios {
   with_tool(() => {
     run = mural(sizes, "1000,3000 0,0 4000,0 3000,3000")  // Top right and bottom left are swapped.
