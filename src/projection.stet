@@ -11,7 +11,7 @@ import ./proofs/ranges
 // Millimeters as they're printed.
 pub type Tenths = Decimal(1)
 
-const nanometers_per_tenth = 100_000
+pub const nanometers_per_tenth = 100_000
 
 // The true mark is no farther than `bound` from (x, y), in a straight line.
 pub data Mark { x: Tenths, y: Tenths, bound: Tenths }
