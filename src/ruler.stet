@@ -25,6 +25,11 @@ pub fn Ruler.distance(self, position: Length, side: Positive) -> Distance {
   Distance { length: listed, bound: max(most - listed, listed - least) }
 }
 
+// Compares the two ends' weights, each as a multiple of its start's.
+pub fn Span.has_lighter_end_than(self, other: Span) -> Bool {
+  @end_weight.mul(other.start_weight).compare(other.end_weight.mul(@start_weight)) < 0
+}
+
 fn Span.tenths_to(self, position: Length, side: Positive) -> Root {
   part = @end_weight.mul_int(position.units)
   whole = part.add(@start_weight.mul_int(side.units - position.units)).mul_int(nanometers_per_tenth)

@@ -1,0 +1,27 @@
+import ./helpers { quad }
+import ./ruler { Distance }
+
+fn cornered(coordinates: [Int; 8], tolerance: Tolerance = 0) -> Edges {
+  from_corners(Outline(quad(coordinates), tolerance))
+}
+
+test "lines crowd toward a trapezoid's short edge, whichever way y points" {
+  height = each(2400, -2400)
+  trapezoid = cornered([1000, height, 3200, height, 4200, 0, 0, 0])
+  expect trapezoid.top.distance(100, 400) == Distance { length: 550, bound: 0 }
+  expect trapezoid.bottom.distance(100, 400) == Distance { length: 1050, bound: 0 }
+  expect trapezoid.left.distance(100, 300) == Distance { length: 539.6, bound: 0.1 }
+  expect trapezoid.right.distance(100, 300) == Distance { length: 539.6, bound: 0.1 }
+}
+
+test "a distance is from the true corner, so the first is exact and the last has both corners' errors" {
+  rectangle = cornered([0, 3000, 4000, 3000, 4000, 0, 0, 0], 3)
+  expect rectangle.top.distance(0, 400) == Distance { length: 0, bound: 0 }
+  expect rectangle.top.distance(400, 400) == Distance { length: 4000, bound: 6.1 }
+}
+
+// Every extreme has this edge at least 100 mm off level, but it's shortest when it's level.
+test "an edge may be shortest between the extremes" {
+  least = cornered([0, 0, 4000, 100, 4000, 3000, 0, 3000], 100).top.least
+  expect least.squared_length == Integer.from_int(3_800_000_000).pow(2)
+}
