@@ -1,6 +1,8 @@
 import cli
 import io
 import tasks
+import ./edge_report
+import ./edges
 import ./geometry { Point, Positive, Quad, Sketch, Tolerance }
 import ./ideal { Shape, Spot, shape_of }
 import ./listing
@@ -18,6 +20,7 @@ data Options {
   top_right: Point,      // where its top-right corner goes
   bottom_right: Point,   // where its bottom-right corner goes
   bottom_left: Point,    // where its bottom-left corner goes
+  edges: Bool,           // list where the grid's lines meet the edges, in place of the marks
 }
 
 Options is cli.Cli {
@@ -103,7 +106,7 @@ fn run(options: Options) -> u8 {
   claim result is 0 | 1 | 3 | 141
 
   // The table is for the very sketch, spacing, corners and tolerance that were given.
-  claim if result == 0 {
+  claim if result == 0 and not options.edges {
     any Projection.new(_, _) returned marks {
       marks.sketch == options.sketch
         and shape_of(marks.outline.corners) == options.shape()
@@ -119,6 +122,14 @@ fn run(options: Options) -> u8 {
   wall = Outline(options.corners(), options.tolerance) catch problem {
     io.print_error("mural: {report.explanation(problem)}")
     return 1
+  }
+
+  if options.edges {
+    edge_report.print_edges(edges.from_corners(wall), options.sketch, options.spacing) catch e {
+      return report_lost_output(e)
+    }
+
+    return 0
   }
 
   marks = Projection(options.sketch, wall)

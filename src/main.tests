@@ -103,7 +103,10 @@ table BadOutline | corners: Str              | reason: Str {
 
 test "a bad outline gets an explanation and no marks" with scenarios {
   bad = each(BadOutline.all)
-  with_tool(() => expect_refusal(mural(sizes, bad.corners), 1, bad.reason))
+  with_tool(() => {
+    expect_refusal(mural(sizes, bad.corners), 1, bad.reason)
+    expect mural("{sizes} --edges", bad.corners) == mural(sizes, bad.corners)
+  })
 }
 
 test "an explanation names the corner that's at fault" with scenarios {
@@ -149,10 +152,10 @@ test "the help is printed whole, in place of the marks" with scenarios {
     help = run_command("--help")
     lines = help.stdout.lines()
     expect help.exit_code == 0 and help.stderr == ""
-    expect lines.size == 11
+    expect lines.size == 12
     expect lines[0] == "usage: mural [options]"
     expect lines[3] == "  --sketch WIDTHxHEIGHT  the sketch's size, such as 420x297 (required)"
-    expect lines[10] == "  -h, --help"
+    expect lines[11] == "  -h, --help"
     expect mural("{sizes} -h", trapezoid) == help
   })
 }
@@ -200,5 +203,57 @@ test "an error of one nanometer still counts in the bound" with scenarios {
   with_tool(() => {
     run = mural("--sketch 1x1 --spacing 1 --tolerance 0", "0,0 1e-6,0 1e-6,1e-6 0,1e-6")
     expect run.stdout.lines()[3..5].map(line => line.last_bytes(10)) == ["0.0    0.0", "0.0    0.1"]
+  })
+}
+
+const skewed = "40,2950 4120,3080 3985,60 0,0"
+
+test "corners with --edges print the edge list" with scenarios {
+  expected = """
+    All lengths are in millimeters. Each true distance is within its bound of the one listed.
+
+    column  sketch x  along top  bound  along bottom  bound
+         0         0        0.0    0.0           0.0    0.0
+         1       150     1508.9    0.1        1473.6    0.1
+         2       300     3043.9    0.1        2972.2    0.1
+         3       400     4082.1    0.1        3985.5    0.1
+
+    row  sketch y  down left  bound  down right  bound
+      0         0        0.0    0.0         0.0    0.0
+      1       150     1492.0    0.1      1529.1    0.1
+      2       300     2950.3    0.1      3023.0    0.1
+
+    The largest bound is 0.1 mm.
+
+    """
+  with_tool(() => {
+    run = mural("--sketch 400x300 --spacing 150 --tolerance 0 --edges", skewed)
+    expect run == CommandResult { stdout: expected }
+  })
+}
+
+fn largest_bound(run: CommandResult) -> F64 {
+  expect run.exit_code == 0
+  run.stdout.words().list().reversed()[1].to_float() else panic("it comes before the last word")
+}
+
+test "an edge list from corners has bounds under the ticket's ceiling" with scenarios {
+  with_tool(() => {
+    run = mural("--sketch 400x300 --spacing 150 --tolerance 3 --edges", skewed)
+    expect largest_bound(run) <= 10.0
+  })
+}
+
+test "the edge list's columns widen to fit a bound of 1000 mm or more" with scenarios {
+  with_tool(() => {
+    options = "--sketch 400.5x300 --spacing 200 --tolerance 5 --edges"
+    run = mural(options, "0,300 100000,300 100000,0 0,0")
+    expect run.stdout.lines()[2..7] == [
+      "column  sketch x  along top   bound  along bottom   bound",
+      "     0       0.0        0.0     0.0           0.0     0.0",
+      "     1     200.0    49937.6  1672.1       49937.6  1672.1",
+      "     2     400.0    99875.2    18.7       99875.2    18.7",
+      "     3     400.5   100000.0    10.1      100000.0    10.1",
+    ]
   })
 }

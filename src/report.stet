@@ -81,7 +81,7 @@ fn opening(widths: [Int]) -> Text {
     + table_line(headings, widths)
 }
 
-fn closing(largest_bound: Tenths) -> Text {
+pub fn closing(largest_bound: Tenths) -> Text {
   claim result == listing.closing(largest_bound.units)
 
   "\nThe largest bound is {largest_bound} mm.\n"
@@ -128,7 +128,7 @@ pub fn column_widths(projection: Projection, spacing: Positive) -> List<Int> {
   widths
 }
 
-fn table_line(texts: [Text], widths: [Int]) -> Text {
+pub fn table_line(texts: [Text], widths: [Int]) -> Text {
   require texts.size == widths.size
   claim result == listing.aligned(texts, widths)
 
@@ -136,7 +136,7 @@ fn table_line(texts: [Text], widths: [Int]) -> Text {
 }
 
 // Uses as many decimal places as these lines need, and no more.
-fn sketch_text(line: Int, lines: Lines) -> Text {
+pub fn sketch_text(line: Int, lines: Lines) -> Text {
   require 0 <= line <= lines.last()
   claim never panics
   claim shows_exactly(result, lines.position(line).units, places_needed(lines))

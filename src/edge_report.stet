@@ -1,0 +1,90 @@
+// Lays out and prints the edge list.
+import io
+import ./edges { Edges }
+import ./geometry { Positive, Sketch }
+import ./grid { Lines }
+import ./projection { Tenths }
+import ./report { closing, sketch_text, table_line }
+import ./ruler { Ruler }
+
+// Prints the list a line at a time, so that a grid of any size fits in memory.
+pub fn print_edges(edges: Edges, sketch: Sketch, spacing: Positive) {
+  io.write_stdout(
+    "All lengths are in millimeters. Each true distance is within its bound of the one listed.\n\n"
+  )
+
+  largest_across = print_section(columns(edges, sketch, spacing))
+  io.write_stdout("\n")
+  largest_down = print_section(rows(edges, sketch, spacing))
+  io.write_stdout(closing(max(largest_across, largest_down)))
+}
+
+// The columns or the rows, and the two edges that they run between.
+data Section { headings: List<Text>, lines: Lines, first: Ruler, second: Ruler }
+
+fn columns(edges: Edges, sketch: Sketch, spacing: Positive) -> Section {
+  Section {
+    headings: ["column", "sketch x", "along top", "bound", "along bottom", "bound"],
+    lines: Lines { length: sketch.width, spacing },
+    first: edges.top,
+    second: edges.bottom,
+  }
+}
+
+fn rows(edges: Edges, sketch: Sketch, spacing: Positive) -> Section {
+  Section {
+    headings: ["row", "sketch y", "down left", "bound", "down right", "bound"],
+    lines: Lines { length: sketch.height, spacing },
+    first: edges.left,
+    second: edges.right,
+  }
+}
+
+// Returns the section's largest bound.
+fn print_section(section: Section) -> Tenths {
+  widths = section.widths()
+  io.write_stdout(table_line(section.headings, widths))
+
+  var largest_bound: Tenths = 0
+  for line in 0..=section.lines.last() {
+    entry = section.entry(line)
+    largest_bound = max(largest_bound, entry.bound)
+    io.write_stdout(table_line(entry.cells, widths))
+  }
+
+  largest_bound
+}
+
+data Entry { cells: List<Text>, bound: Tenths }
+
+fn Section.entry(self, line: Int) -> Entry {
+  first = @first.distance(@lines.position(line), @lines.length)
+  second = @second.distance(@lines.position(line), @lines.length)
+  cells: List<Text> = [
+    "{line}",
+    sketch_text(line, @lines),
+    first.length.text(),
+    first.bound.text(),
+    second.length.text(),
+    second.bound.text(),
+  ]
+
+  Entry { cells, bound: max(first.bound, second.bound) }
+}
+
+// Looking at every line would hold up a very long list.
+const lines_previewed = 1000
+
+// The last line has the longest position and distances, but any line may have the longest bound.
+fn Section.widths(self) -> List<Int> {
+  var widths: List<Int> = @headings.map(heading => heading.size)
+  for line in 0..min(@lines.last(), lines_previewed) { widen(edit widths, @entry(line).cells) }
+  widen(edit widths, @entry(@lines.last()).cells)
+  widths
+}
+
+fn widen(edit widths: [Int], cells: [Text]) {
+  require widths.size == cells.size
+
+  for at, cell in cells { widths[at] = max(widths[at], cell.size) }
+}
