@@ -8,7 +8,7 @@ pub type Length = Decimal(6)
 
 pub type Positive = Length where it > 0, "has to be more than 0"
 
-// How far off each corner's x and y may be, in either direction.
+// How far off each corner's x and y, or each taped length, may be in either direction.
 pub type Tolerance = Length where it >= 0, "can't be negative"
 
 // A position as the user gives it.
@@ -66,6 +66,16 @@ pub table Edge | start: Corner | end: Corner {
 }
 
 pub data Quad { top_left: Vertex, top_right: Vertex, bottom_right: Vertex, bottom_left: Vertex }
+
+// An outline as a tape gives it. The rising diagonal runs from the bottom left to the top right.
+pub data Lengths {
+  top: Positive,
+  right: Positive,
+  bottom: Positive,
+  left: Positive,
+  rising: Positive,
+  falling: Positive,
+}
 
 pub fn Sketch.contains(self, point: Point) -> Bool {
   0 <= point.x <= @width and 0 <= point.y <= @height

@@ -1,4 +1,4 @@
-import ./geometry { Length, Point, Quad }
+import ./geometry { Length, Lengths, Point, Positive, Quad }
 
 // Takes each corner's x and y in whole millimeters, from the top left around to the bottom left.
 pub fn quad(coordinates: [Int]) -> Quad {
@@ -14,4 +14,10 @@ pub fn quad(coordinates: [Int]) -> Quad {
     bottom_right: corners[2],
     bottom_left: corners[3],
   }
+}
+
+// Takes the top, right, bottom, left, rising and falling lengths, in millimeters.
+pub fn six(lengths: [Positive]) -> Lengths {
+  [top, right, bottom, left, rising, falling] = lengths else panic("there are six lengths")
+  Lengths { top, right, bottom, left, rising, falling }
 }

@@ -4,11 +4,11 @@ import ./geometry { Corner, Quad, Tolerance }
 import ./ideal { has_sign, shape_of }
 
 // A corner is nearly straight if the sine of its angle is under 1/60, which is about 1 degree.
-const straightness_limit = 60
+pub const straightness_limit = 60
 
 // A corner's triangle has to hold 1/50 of the outline's area. The mapping weighs each corner by
 // such an area, so a smaller one would crowd the grid to one side, and magnify every error.
-const area_limit = 50
+pub const area_limit = 50
 
 // A corner that's "in line" is in line with its two neighbors.
 pub type Problem =
