@@ -1,11 +1,13 @@
 // Decides whether six taped lengths can be used, and if not, says why.
 import ./geometry { Corner, Lengths, Tolerance }
+import ./hinge { lengths_agree }
 import ./outline { area_limit, straightness_limit }
 import ./triangle { Triangle, squared }
 
 pub type Problem =
   | no_triangle(Corner)  // As measured or within the tolerance, its sides don't span the diagonal.
   | nearly_in_line(Corner)
+  | disagree
 
 // A wall area whose lengths have passed the checks.
 pub type TapedOutline { pub readonly lengths: Lengths, pub readonly tolerance: Tolerance }
@@ -13,6 +15,7 @@ pub type TapedOutline { pub readonly lengths: Lengths, pub readonly tolerance: T
 pub fn TapedOutline.new(lengths: Lengths, tolerance: Tolerance) -> TapedOutline {
   if loose_corner(lengths, tolerance) is some(corner) { fail Problem.no_triangle(corner) }
   if unstable_corner(lengths) is some(corner) { fail Problem.nearly_in_line(corner) }
+  if not lengths_agree(lengths, tolerance) { fail Problem.disagree }
 
   TapedOutline { lengths, tolerance }
 }

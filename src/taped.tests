@@ -45,3 +45,39 @@ test "a corner within a degree of a straight line is refused, however the area i
   expect problem([6000, 6000, 6000, 6000, 11_999.584, 100], 0.01) == :nearly_in_line(:top_left)
   expect problem([6000, 6000, 6000, 6000, 11_999.583, 100], 0.01) == :nearly_in_line(:top_right)
 }
+
+test "lengths that no flat outline has disagree" {
+  expect problem([4000, 3000, 4000, 3000, 5000, 5014], 3) is none
+  expect problem([4000, 3000, 4000, 3000, 5000, 5015], 3) == :disagree
+  expect problem([4000, 3000, 4000, 3000, 5000, 4986], 3) is none
+  expect problem([4000, 3000, 4000, 3000, 5000, 4985], 3) == :disagree
+}
+
+// Only one outline fits each of these: the rectangle of 4000 by 3000.
+test "the ends of the tolerance are included, to the nanometer" {
+  expect problem([3997, 2997, 3997, 2997, 5003, 5003], 3) is none
+  expect problem([3997, 2997, 3997, 2997, 5003, 5003], 2.999999) == :disagree
+  expect problem([4003, 3003, 4003, 3003, 4997, 4997], 3) is none
+  expect problem([4003, 3003, 4003, 3003, 4997, 4997], 2.999999) == :disagree
+  expect problem([4000, 3000, 4000, 3000, 5000, each(4999.999999, 5000.000001)]) == :disagree
+}
+
+// The same outline, with each corner named for the one before it.
+fn turned(lengths: [Positive]) -> List<Positive> {
+  [lengths[1], lengths[2], lengths[3], lengths[0], lengths[5], lengths[4]]
+}
+
+test "the exact lengths of a flat outline disagree if it crosses itself or caves in" {
+  crossed: List<Positive> = [5000, 3000, 5000, 3000, 4000, 4000]
+  dented: List<Positive> = [2000, 1300, 1300, 2000, 2400, 1100]
+  var lengths = each(crossed, dented)
+  for _ in 0..4 {
+    expect problem(lengths, each(0, 3)) == :disagree
+    lengths = turned(lengths)
+  }
+}
+
+// README.md warns of this.
+test "a misread short side of a long wall can still agree" {
+  expect problem([20_000, 2100, 20_000, 2000, 20_100, 20_100], 5) is none
+}

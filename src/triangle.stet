@@ -19,12 +19,14 @@ pub fn Triangle.heron(self) -> Integer {
 
 // Heron's formula, from the squares of the three lengths.
 pub fn heron_of(x: Integer, y: Integer, z: Integer) -> Integer {
-  cosine_term = x.add(y).sub(z)
-  x.mul(y).mul_int(4).sub(cosine_term.mul(cosine_term))
+  x.mul(y).mul_int(4).sub(square(x.add(y).sub(z)))
 }
 
 // In nanometers, after the length has changed by that many.
-pub fn squared(length: Positive, change: Int = 0) -> Integer {
-  changed = Integer.from_int(length.units).add_int(change)
-  changed.mul(changed)
+pub fn changed(length: Positive, change: Int) -> Integer {
+  Integer.from_int(length.units).add_int(change)
 }
+
+pub fn squared(length: Positive, change: Int = 0) -> Integer { square(changed(length, change)) }
+
+pub fn square(n: Integer) -> Integer { n.mul(n) }
