@@ -5,7 +5,10 @@
 import big { Integer }
 import ./geometry { Edge, Quad, Tolerance, Vertex }
 import ./outline { Outline }
+import ./roots { floor_sqrt }
 import ./ruler { Ruler, Span }
+import ./taped { TapedOutline, triangle_at }
+import ./triangle { squared }
 
 pub data Edges { top: Ruler, right: Ruler, bottom: Ruler, left: Ruler }
 
@@ -70,4 +73,45 @@ fn shortened(gap: Integer, tolerance: Tolerance) -> Integer {
 
 fn lengthened(gap: Integer, tolerance: Tolerance) -> Integer {
   gap.abs().add_int(tolerance.units).add_int(tolerance.units)
+}
+
+pub fn from_lengths(outline: TapedOutline) -> Edges {
+  Edges {
+    top: taped_ruler(outline, :top),
+    right: taped_ruler(outline, :right),
+    bottom: taped_ruler(outline, :bottom),
+    left: taped_ruler(outline, :left),
+  }
+}
+
+// No length is adjusted to agree with the others. The edge has its own, and the two triangles that
+// weigh its corners have the other five.
+fn taped_ruler(outline: TapedOutline, edge: Edge) -> Ruler {
+  tolerance = outline.tolerance
+  length = outline.lengths.along(edge)
+  start = triangle_at(outline.lengths, edge.start.opposite)
+  end = triangle_at(outline.lengths, edge.end.opposite)
+  Ruler {
+    measured: leaning_to_start(squared(length), start.heron(), end.heron()),
+    least: leaning_to_start(
+      squared(length, -tolerance.units),
+      start.most_heron(tolerance),
+      end.least_heron(tolerance),
+    ),
+    most: leaning_to_end(
+      squared(length, tolerance.units),
+      start.least_heron(tolerance),
+      end.most_heron(tolerance),
+    ),
+  }
+}
+
+// `start` and `end` are the squares of the weights. Multiplying both weights by one of them leaves
+// one root to round, and that's a whole number if the lengths are exactly those of a flat outline.
+fn leaning_to_start(squared_length: Integer, start: Integer, end: Integer) -> Span {
+  Span { squared_length, start_weight: start, end_weight: floor_sqrt(start.mul(end)) }
+}
+
+fn leaning_to_end(squared_length: Integer, start: Integer, end: Integer) -> Span {
+  Span { squared_length, start_weight: floor_sqrt(start.mul(end)), end_weight: end }
 }

@@ -77,6 +77,15 @@ pub data Lengths {
   falling: Positive,
 }
 
+pub fn Lengths.along(self, edge: Edge) -> Positive {
+  match edge {
+    :top => @top
+    :right => @right
+    :bottom => @bottom
+    :left => @left
+  }
+}
+
 pub fn Sketch.contains(self, point: Point) -> Bool {
   0 <= point.x <= @width and 0 <= point.y <= @height
 }

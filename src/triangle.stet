@@ -17,6 +17,42 @@ pub fn Triangle.heron(self) -> Integer {
   heron_of(squared(@arriving), squared(@leaving), squared(@diagonal))
 }
 
+// The area rises and then falls as any one length grows, so it's least with each at an end.
+pub fn Triangle.least_heron(self, tolerance: Tolerance) -> Integer {
+  var least = @heron()
+  for x in squared_ends(@arriving, tolerance) {
+    for y in squared_ends(@leaving, tolerance) {
+      for z in squared_ends(@diagonal, tolerance) { least = smaller(least, heron_of(x, y, z)) }
+    }
+  }
+
+  least
+}
+
+// The area grows with each length, until the angle across from it is a right angle.
+pub fn Triangle.most_heron(self, tolerance: Tolerance) -> Integer {
+  heron_of(
+    best_square(@arriving, @leaving, @diagonal, tolerance),
+    best_square(@leaving, @diagonal, @arriving, tolerance),
+    best_square(@diagonal, @arriving, @leaving, tolerance),
+  )
+}
+
+// The square of `length` that gives the most area, if the other two are as long as they can be.
+fn best_square(length: Positive, a: Positive, b: Positive, tolerance: Tolerance) -> Integer {
+  [least, most] = squared_ends(length, tolerance)
+  hypotenuse = squared(a, tolerance.units).add(squared(b, tolerance.units))
+  if hypotenuse.compare(least) < 0 { least } else { smaller(hypotenuse, most) }
+}
+
+fn squared_ends(length: Positive, tolerance: Tolerance) -> [Integer; 2] {
+  [squared(length, -tolerance.units), squared(length, tolerance.units)]
+}
+
+fn smaller(a: Integer, b: Integer) -> Integer {
+  if a.compare(b) <= 0 { a } else { b }
+}
+
 // Heron's formula, from the squares of the three lengths.
 pub fn heron_of(x: Integer, y: Integer, z: Integer) -> Integer {
   x.mul(y).mul_int(4).sub(square(x.add(y).sub(z)))
