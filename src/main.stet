@@ -2,25 +2,34 @@ import cli
 import io
 import tasks
 import ./edge_report
-import ./edges
-import ./geometry { Point, Positive, Quad, Sketch, Tolerance }
-import ./ideal { Shape, Spot, shape_of }
+import ./edges { Edges }
+import ./geometry { Lengths, Point, Positive, Quad, Sketch, Tolerance }
+import ./ideal { shape_of }
 import ./listing
 import ./outline { Outline }
 import ./projection { Projection }
 import ./report
+import ./taped { TapedOutline }
 
-// Prints where to mark each crossing of a sketch's grid on a skewed wall. All lengths are in
-// millimeters. Measure the corners from any one origin, along a level x and a plumb y.
+// Prints where to mark a sketch's grid on a skewed wall. All lengths are in millimeters.
+// Give either the four corners, measured from any one origin along a level x and a plumb y,
+// or the six lengths. Corners give each crossing. Lengths give the edge list, which says how
+// far along the edges to snap each line.
 data Options {
   sketch: Sketch,        // the sketch's size, such as 420x297
   spacing: Positive,     // the distance between the sketch's grid lines
-  tolerance: Tolerance,  // how far off each corner's x and y may be
-  top_left: Point,       // where the sketch's top-left corner goes on the wall
-  top_right: Point,      // where its top-right corner goes
-  bottom_right: Point,   // where its bottom-right corner goes
-  bottom_left: Point,    // where its bottom-left corner goes
-  edges: Bool,           // list where the grid's lines meet the edges, in place of the marks
+  tolerance: Tolerance,  // how far off each corner's x and y, or each length, may be
+  top_left: Point?,      // where the sketch's top-left corner goes on the wall
+  top_right: Point?,     // where its top-right corner goes
+  bottom_right: Point?,  // where its bottom-right corner goes
+  bottom_left: Point?,   // where its bottom-left corner goes
+  edges: Bool,           // print the edge list for corners too
+  top: Positive?,        // the length of the top edge on the wall
+  right: Positive?,      // the length of the right edge
+  bottom: Positive?,     // the length of the bottom edge
+  left: Positive?,       // the length of the left edge
+  rising: Positive?,     // the diagonal from bottom left to top right
+  falling: Positive?,    // the diagonal from top left to bottom right
 }
 
 Options is cli.Cli {
@@ -30,32 +39,49 @@ Options is cli.Cli {
   top_left as "--top-left X,Y",
   top_right as "--top-right X,Y",
   bottom_right as "--bottom-right X,Y",
-  bottom_left as "--bottom-left X,Y"
+  bottom_left as "--bottom-left X,Y",
+  top as "--top MM",
+  right as "--right MM",
+  bottom as "--bottom MM",
+  left as "--left MM",
+  rising as "--rising MM",
+  falling as "--falling MM"
 }
 
-// The corners that were given, in nanometers.
-spec fn Options.shape(self) -> Shape {
-  Shape {
-    top_left: Spot { x: @top_left.x.units, y: @top_left.y.units },
-    top_right: Spot { x: @top_right.x.units, y: @top_right.y.units },
-    bottom_right: Spot { x: @bottom_right.x.units, y: @bottom_right.y.units },
-    bottom_left: Spot { x: @bottom_left.x.units, y: @bottom_left.y.units },
+type Measurements = corners(Quad) | lengths(Lengths)
+
+fn Options.measurements(self) -> Measurements {
+  has_corner = [@top_left, @top_right, @bottom_right, @bottom_left].any(given => given is not none)
+  has_length = [@top, @right, @bottom, @left, @rising, @falling].any(given => given is not none)
+  if has_corner and has_length {
+    fail cli.invalid("mural", "give corners or lengths, not both")
   }
-}
 
-spec fn Options.is_usable(self) -> Bool {
-  @shape().is_usable(@tolerance.units, 1) or @shape().is_usable(@tolerance.units, -1)
+  if has_length { :lengths(@lengths()) } else { :corners(@corners()) }
 }
 
 fn Options.corners(self) -> Quad {
-  claim shape_of(result) == @shape()
-
   Quad {
-    top_left: @top_left.vertex(),
-    top_right: @top_right.vertex(),
-    bottom_right: @bottom_right.vertex(),
-    bottom_left: @bottom_left.vertex(),
+    top_left: needed(@top_left, "--top-left").vertex(),
+    top_right: needed(@top_right, "--top-right").vertex(),
+    bottom_right: needed(@bottom_right, "--bottom-right").vertex(),
+    bottom_left: needed(@bottom_left, "--bottom-left").vertex(),
   }
+}
+
+fn Options.lengths(self) -> Lengths {
+  Lengths {
+    top: needed(@top, "--top"),
+    right: needed(@right, "--right"),
+    bottom: needed(@bottom, "--bottom"),
+    left: needed(@left, "--left"),
+    rising: needed(@rising, "--rising"),
+    falling: needed(@falling, "--falling"),
+  }
+}
+
+fn needed<T: Plain>(given: T?, name: Literal) -> T {
+  given else fail cli.invalid("mural", "{name} is needed")
 }
 
 fn main() -> u8 {
@@ -95,10 +121,22 @@ fn report_lost_output(e: io.Error) -> u8 {
 }
 
 fn run(options: Options) -> u8 {
+  measurements = options.measurements() catch e { return cli.report(e) }
+  match measurements {
+    :corners(corners) => run_with_corners(options, corners)
+    :lengths(lengths) => run_with_lengths(options, lengths)
+  }
+}
+
+fn run_with_corners(options: Options, corners: Quad) -> u8 {
+  spec shape = shape_of(corners)
+  spec tolerance = options.tolerance.units
+
+  proved require shape.is_in_reach(1 << 63)
   claim never panics except ["deep recursion"]
 
   // A bad outline gets an explanation and no marks, and a sound one isn't refused.
-  claim (result == 1) == (not options.is_usable())
+  claim (result == 1) == not (shape.is_usable(tolerance, 1) or shape.is_usable(tolerance, -1))
   claim if result == 1 { io.print_error called and io.printed() == [] }
 
   // The exit code says whether all of the output was written.
@@ -109,7 +147,7 @@ fn run(options: Options) -> u8 {
   claim if result == 0 and not options.edges {
     any Projection.new(_, _) returned marks {
       marks.sketch == options.sketch
-        and shape_of(marks.outline.corners) == options.shape()
+        and shape_of(marks.outline.corners) == shape
         and marks.outline.tolerance == options.tolerance
         and io.printed() == listing.whole_text(
           marks,
@@ -119,21 +157,35 @@ fn run(options: Options) -> u8 {
     }
   }
 
-  wall = Outline(options.corners(), options.tolerance) catch problem {
-    io.print_error("mural: {report.explanation(problem)}")
-    return 1
+  wall = Outline(corners, options.tolerance) catch problem {
+    return refuse(report.explanation(problem))
   }
 
-  if options.edges {
-    edge_report.print_edges(edges.from_corners(wall), options.sketch, options.spacing) catch e {
-      return report_lost_output(e)
-    }
-
-    return 0
-  }
+  if options.edges { return list_edges(options, edges.from_corners(wall)) }
 
   marks = Projection(options.sketch, wall)
   report.print_marks(marks, options.spacing) catch e { return report_lost_output(e) }
 
   0
+}
+
+fn run_with_lengths(options: Options, lengths: Lengths) -> u8 {
+  wall = TapedOutline(lengths, options.tolerance) catch problem {
+    return refuse(edge_report.explanation(problem))
+  }
+
+  list_edges(options, edges.from_lengths(wall))
+}
+
+fn list_edges(options: Options, rulers: Edges) -> u8 {
+  edge_report.print_edges(rulers, options.sketch, options.spacing) catch e {
+    return report_lost_output(e)
+  }
+
+  0
+}
+
+fn refuse(explanation: Str) -> u8 {
+  io.print_error("mural: {explanation}")
+  1
 }

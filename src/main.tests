@@ -152,10 +152,12 @@ test "the help is printed whole, in place of the marks" with scenarios {
     help = run_command("--help")
     lines = help.stdout.lines()
     expect help.exit_code == 0 and help.stderr == ""
-    expect lines.size == 12
+    expect lines.size == 20
     expect lines[0] == "usage: mural [options]"
-    expect lines[3] == "  --sketch WIDTHxHEIGHT  the sketch's size, such as 420x297 (required)"
-    expect lines[11] == "  -h, --help"
+    expect lines[5] == "  --sketch WIDTHxHEIGHT  the sketch's size, such as 420x297 (required)"
+    expect lines[12] == "  --edges                print the edge list for corners too"
+    expect lines[18] == "  --falling MM           the diagonal from top left to bottom right"
+    expect lines[19] == "  -h, --help"
     expect mural("{sizes} -h", trapezoid) == help
   })
 }
@@ -255,5 +257,131 @@ test "the edge list's columns widen to fit a bound of 1000 mm or more" with scen
       "     2     400.0    99875.2    18.7       99875.2    18.7",
       "     3     400.5   100000.0    10.1      100000.0    10.1",
     ]
+  })
+}
+
+// Takes the top, right, bottom, left, rising and falling lengths.
+fn length_options(lengths: Str) -> List<Text> {
+  names = ["top", "right", "bottom", "left", "rising", "falling"]
+  values = lengths.words().list()
+  List.filled_by(6, at => "--{names[at]} {values[at]}")
+}
+
+fn taped_mural(options: Str, lengths: Str) -> CommandResult {
+  run_command("{options} " + length_options(lengths).join(" "))
+}
+
+const tape_sizes = "--sketch 400x300 --spacing 150 --tolerance 3"
+const taped_rectangle = "4000 3000 4000 3000 5000 5000"
+
+test "lengths print the edge list, with or without --edges" with scenarios {
+  expected = """
+    All lengths are in millimeters. Each true distance is within its bound of the one listed.
+
+    column  sketch x  along top  bound  along bottom  bound
+         0         0        0.0    0.0           0.0    0.0
+         1       100      550.0    0.0        1050.0    0.0
+         2       200     1100.0    0.0        2100.0    0.0
+         3       300     1650.0    0.0        3150.0    0.0
+         4       400     2200.0    0.0        4200.0    0.0
+
+    row  sketch y  down left  bound  down right  bound
+      0         0        0.0    0.0         0.0    0.0
+      1       100      539.6    0.1       539.6    0.1
+      2       200     1330.2    0.1      1330.2    0.1
+      3       300     2600.0    0.0      2600.0    0.0
+
+    The largest bound is 0.1 mm.
+
+    """
+  options = "--sketch 400x300 --spacing 100 --tolerance 0" + each("", " --edges")
+  with_tool(() => {
+    run = taped_mural(options, "2200 2600 4200 2600 4000 4000")
+    expect run == CommandResult { stdout: expected }
+  })
+}
+
+test "each of six different lengths has its own part in the list" with scenarios {
+  expected = """
+    All lengths are in millimeters. Each true distance is within its bound of the one listed.
+
+    column  sketch x  along top  bound  along bottom  bound
+         0         0        0.0    0.0           0.0    0.0
+         1       150     1731.4    0.1        2063.4    0.1
+         2       300     2982.5    0.1        3479.4    0.1
+         3       400     3640.0    0.0        4200.0    0.0
+
+    row  sketch y  down left  bound  down right  bound
+      0         0        0.0    0.0         0.0    0.0
+      1       150     1246.3    0.1       826.1    0.1
+      2       300     2730.0    0.0      1750.0    0.0
+
+    The largest bound is 0.1 mm.
+
+    """
+  with_tool(() => {
+    options = "--sketch 400x300 --spacing 150 --tolerance 0"
+    run = taped_mural(options, "3640 1750 4200 2730 4550 4410")
+    expect run == CommandResult { stdout: expected }
+  })
+}
+
+test "an edge list from lengths has bounds under the ticket's ceilings" with scenarios {
+  with_tool(() => {
+    expect largest_bound(taped_mural(tape_sizes, "4082 3023 3985 2950 5144 4890")) <= 6.0
+
+    frieze = "--sketch 1000x100 --spacing 100 --tolerance 5"
+    expect largest_bound(taped_mural(frieze, "20000 2000 20000 2000 20100 20100")) <= 35.0
+  })
+}
+
+table BadLengths | lengths: Str                    | reason: Str {
+  misread        | "4000 3000 4000 3000 5000 5015" | "the lengths disagree"
+  crossed        | "5000 3000 5000 3000 4000 4000" | "the lengths disagree"
+  loose          | "2504 2504 4000 3000 2633 5000" | "top-right corner is unstable or impossible: of --top, --right and --falling,"
+  impossible     | "4000 3000 4000 1000 4100 5100" | "bottom-left corner is unstable or impossible: of --bottom, --left and --falling,"
+  bent           | "99 3465 4900 3465 3535 3535"   | "top-left corner is so nearly in line"
+}
+
+test "bad lengths get an explanation and no list" with scenarios {
+  bad = each(BadLengths.all)
+  with_tool(() => expect_refusal(taped_mural(tape_sizes, bad.lengths), 1, bad.reason))
+}
+
+test "lengths that only just agree are accepted" with scenarios {
+  with_tool(() => {
+    expect taped_mural(tape_sizes, "4000 3000 4000 3000 5000 5014").exit_code == 0
+  })
+}
+
+test "a length that's missing, bad or repeated is refused by its option's name" with scenarios {
+  options = length_options(taped_rectangle)
+  with_tool(() => {
+    for left_out in options {
+      name = left_out.cut(' ').0
+      others = "{tape_sizes} " + options.filter(option => option != left_out).join(" ")
+      expect_refusal(run_command(others), 2, "{name} is needed")
+      expect_refusal(run_command("{others} {left_out} {left_out}"), 2, "{name} was given twice")
+      for value in ["0", "-5"] {
+        expect_refusal(run_command("{others} {name} {value}"), 2, "{name}: has to be more than 0")
+      }
+
+      for value in ["0.0000001", "1e20", "4m"] {
+        expect_refusal(run_command("{others} {name} {value}"), 2, "mural: {name} ")
+      }
+    }
+  })
+}
+
+test "corners can't be mixed with lengths" with scenarios {
+  with_tool(() => {
+    lengths = length_options("4082 3023 3985 2950 5144 4890")
+    for given in lengths + [lengths.join(" ")] {
+      expect_refusal(mural("{tape_sizes} {given}", skewed), 2, "not both")
+    }
+
+    for corner in ["top-left", "top-right", "bottom-right", "bottom-left"] {
+      expect_refusal(taped_mural("{tape_sizes} --{corner} 0,0", taped_rectangle), 2, "not both")
+    }
   })
 }
