@@ -90,20 +90,26 @@ fn Job.corners(self) -> List<Text> {
   })
 }
 
-// The mapping for true corners that are off by these percentages of the tolerance.
-fn Job.true_matrix(self, errors: [Percent]) -> List<F64> {
+// True corners that are off by these percentages of the tolerance.
+fn Job.true_corners(self, errors: [Percent]) -> List<F64> {
   tolerance = float(typed(@tolerance.0, @tolerance.1))
   var corners = @corners().map(text => float(text))
   for at, error in errors { corners[at] += F64(error) * tolerance / 100.0 }
-  solve(corners)
+  corners
 }
 
-fn Job.output(self) -> Text {
+fn Job.true_matrix(self, errors: [Percent]) -> List<F64> { solve(@true_corners(errors)) }
+
+fn Job.corner_options(self) -> Text {
   corners = @corners()
+  "--top-left {corners[0]},{corners[1]} --top-right {corners[2]},{corners[3]} "
+    + "--bottom-right {corners[4]},{corners[5]} --bottom-left {corners[6]},{corners[7]}"
+}
+
+fn Job.output(self, measurements: Str) -> Text {
   arguments = "--sketch {typed(@width.0, @width.1)}x{typed(@height.0, @height.1)} "
     + "--spacing {typed(@spacing.0, @spacing.1)} --tolerance {typed(@tolerance.0, @tolerance.1)} "
-    + "--top-left {corners[0]},{corners[1]} --top-right {corners[2]},{corners[3]} "
-    + "--bottom-right {corners[4]},{corners[5]} --bottom-left {corners[6]},{corners[7]}"
+    + measurements
 
   var run = CommandResult {}
   scenarios.run(main.main, autostart: false, () => { run = run_command(arguments) })
@@ -127,7 +133,8 @@ fn Job.printed_marks(self) -> List<Printed> {
   width = nanometers(typed(@width.0, @width.1))
   height = nanometers(typed(@height.0, @height.1))
   spacing = nanometers(typed(@spacing.0, @spacing.1))
-  lines = @output().lines().filter(line => not line.is_empty()).map(line => Text(line))
+  lines =
+    @output(@corner_options()).lines().filter(line => not line.is_empty()).map(line => Text(line))
 
   var marks = List<Printed>(), largest_bound = 0.0
   for row, down in grid_lines(height, spacing) {
@@ -181,5 +188,125 @@ test "each bound is the worst case, rounded up" (job: Job) with scenarios {
   for mark in job.printed_marks() {
     worst = truths.map(truth => distance(truth, mark)).max() else panic("there are 256")
     expect worst - float_error <= mark.bound < worst + 0.1 + float_error
+  }
+}
+
+// One distance in the edge list. Its edge starts at corner `from`, counted from the top left, and
+// `u` and `v` are where the line meets that edge of the sketch.
+data Listed { from: Int, u: F64, v: F64, distance: F64, bound: F64 }
+
+// Runs the command, and expects each line once and in order, with nothing else in the list.
+fn Job.listed_distances(self, measurements: Str) -> List<Listed> {
+  spacing = nanometers(typed(@spacing.0, @spacing.1))
+  sections = @output(measurements).split_text("\n\n").map(section => Text(section))
+  expect sections.size == 4
+
+  var listed = List<Listed>()
+  for axis, (whole, fraction) in [@width, @height] {
+    side = nanometers(typed(whole, fraction))
+    lines = sections[1 + axis].lines()
+    expect lines.size == 1 + grid_lines(side, spacing).size
+
+    var previous = [0.0, 0.0]
+    for line, position in grid_lines(side, spacing) {
+      cells = lines[1 + line].words().list()
+      expect cells.size == 6 and lines[1 + line].size == lines[0].size
+      expect (cells[0], nanometers(cells[1])) == ("{line}", position)
+
+      along = F64(position) / F64(side)
+      ends = if axis == 0 {
+        [(0, along, 0.0), (3, along, 1.0)]
+      } else {
+        [(0, 0.0, along), (1, 1.0, along)]
+      }
+
+      for at, (from, u, v) in ends {
+        length = float(cells[2 + 2 * at])
+        expect length >= previous[at]
+        previous[at] = length
+        listed.push(Listed { from, u, v, distance: length, bound: float(cells[3 + 2 * at]) })
+      }
+    }
+  }
+
+  largest_bound = listed.map(end => end.bound).max() else panic("a grid has lines")
+  expect sections[3] == "The largest bound is {largest_bound.to_fixed(1)} mm.\n"
+  listed
+}
+
+// How far the distance for these corners is from the listed one.
+fn distance_error(corners: [F64], end: Listed) -> F64 {
+  (x, y) = (corners[2 * end.from], corners[2 * end.from + 1])
+  from = Printed { u: end.u, v: end.v, x, y, bound: 0.0 }
+  (distance(solve(corners), from) - end.distance).abs()
+}
+
+// The job's corners as a tape gives them, off by these percentages of the tolerance.
+fn Job.length_options(self, errors: [Percent]) -> Text {
+  corners = @true_corners([0; 8])
+
+  // This leaves room to round each length to a nanometer.
+  reach = float(typed(@tolerance.0, @tolerance.1)) - 0.000001
+  tapes = [
+    ("top", 0, 2),
+    ("right", 2, 4),
+    ("bottom", 4, 6),
+    ("left", 6, 0),
+    ("rising", 6, 2),
+    ("falling", 0, 4),
+  ]
+  List
+    .filled_by(6, at => {
+      (name, a, b) = tapes[at]
+      length = (corners[a] - corners[b]).hypot(corners[a + 1] - corners[b + 1])
+      "--{name} {(length + F64(errors[at]) * reach / 100.0).to_fixed(6)}"
+    })
+    .join(" ")
+}
+
+fn at_the_limits(errors: [Percent]) -> List<Percent> { errors.map(error => error.sign() * 100) }
+
+test "each distance from corners is the measured corners' distance, to the nearest tenth" (job: Job)
+    with scenarios {
+  for end in job.listed_distances("--edges {job.corner_options()}") {
+    expect distance_error(job.true_corners([0; 8]), end) <= 0.05 + float_error
+  }
+}
+
+test "true corners within the tolerance keep each distance within its bound" (
+  job: Job,
+  trials: [[Percent; 8]; 10],
+) with scenarios {
+  listed = job.listed_distances("--edges {job.corner_options()}")
+  for errors in trials {
+    for truth in [job.true_corners(errors), job.true_corners(at_the_limits(errors))] {
+      for end in listed { expect distance_error(truth, end) <= end.bound + float_error }
+    }
+  }
+}
+
+// Lengths that are rounded to a nanometer need a tolerance of at least that.
+fn Job.for_tape(self) -> Job {
+  if float(typed(@tolerance.0, @tolerance.1)) > 0.0 { return self }
+  Job { ..self, tolerance: (0, [0, 0, 0, 0, 0, 1]) }
+}
+
+test "each distance from an outline's own lengths is its distance, to the nearest tenth" (job: Job)
+    with scenarios {
+  taped = job.for_tape()
+  for end in taped.listed_distances(taped.length_options([0; 6])) {
+    expect distance_error(job.true_corners([0; 8]), end) <= 0.05 + float_error
+  }
+}
+
+test "lengths within the tolerance are accepted, and keep each distance within its bound" (
+  job: Job,
+  errors: [Percent; 6],
+) with scenarios {
+  taped = job.for_tape()
+  for lengths in [taped.length_options(errors), taped.length_options(at_the_limits(errors))] {
+    for end in taped.listed_distances(lengths) {
+      expect distance_error(job.true_corners([0; 8]), end) <= end.bound + float_error
+    }
   }
 }
