@@ -385,3 +385,20 @@ test "corners can't be mixed with lengths" with scenarios {
     }
   })
 }
+
+test "the largest and smallest numbers that can be read give an edge list" with scenarios {
+  most = "9223372036854.775807"
+  least = "-9223372036854.775808"
+  options = "--sketch {most}x{most} --spacing 5e12 --tolerance 1e12 --edges"
+  with_tool(() => {
+    cornered = mural(options, "{least},{least} {most},{least} {most},{most} {least},{most}")
+    expect cornered.stdout.lines()[5].words().list()[..3] == ["2", most, "18446744073709.6"]
+
+    taped = taped_mural(options, "7e12 7e12 7e12 7e12 {most} {most}")
+    expect taped.stdout.lines()[5].words().list()[..4]
+      == ["2", most, "7000000000000.0", "1000000000000.0"]
+
+    tiny = taped_mural("--sketch 1x1 --spacing 1 --tolerance 0", "4e-6 3e-6 4e-6 3e-6 5e-6 5e-6")
+    expect tiny.stdout.lines()[4].words().list() == ["1", "1", "0.0", "0.1", "0.0", "0.1"]
+  })
+}

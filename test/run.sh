@@ -39,6 +39,25 @@ print_marks() {
     --top-left 1000,3000 --top-right 3000,3000 --bottom-right 4000,0 --bottom-left 0,0
 }
 
+# Prints the edge list for the same sketch, with the spacing that's given.
+print_edges() {
+  timeout 60 "$PROGRAM" --sketch 400x300 --spacing "$1" --tolerance 2 \
+    --top 2200 --right 2600 --bottom 4200 --left 2600 --rising 4000 --falling 4000
+}
+
+print_edges_from_corners() {
+  timeout 60 "$PROGRAM" --sketch 400x300 --spacing "$1" --tolerance 2 --edges \
+    --top-left 1000,2400 --top-right 3200,2400 --bottom-right 4200,0 --bottom-left 0,0
+}
+
+# Both ways of measuring that outline give the same 40,001 columns and 30,001 rows.
+distances() { awk 'NF == 6 && $1 ~ /^[0-9]+$/ { print $1, $2, $3, $5 }' out; }
+expect_exit 0 print_edges 0.01
+distances > from_lengths
+expect_exit 0 print_edges_from_corners 0.01
+distances | cmp - from_lengths
+test "$(wc -l < from_lengths)" -eq 70002
+
 with_closed_output() { "$@" >&-; }
 with_full_disk() { "$@" > /dev/full; }
 
@@ -55,12 +74,21 @@ expect_loss_is_reported() {
 # The second table has 10^17 marks, so the program has to notice as it goes.
 expect_loss_is_reported print_marks 200
 expect_loss_is_reported print_marks 0.000001
+expect_loss_is_reported print_edges 200
+expect_loss_is_reported print_edges 0.000001
+expect_loss_is_reported print_edges_from_corners 200
 expect_loss_is_reported "$PROGRAM" --help
 expect_loss_is_reported "$PROGRAM" -h
 
 # A reader that has seen enough ends the program quietly, as it would any other command.
 { print_marks 0.000001 2> err || echo "$?" > code; } | head -n 4 > out
 expect_text out '1000.0  3000.0    2.9'
+test "$(cat code)" -eq 141
+test ! -s err
+
+rm code
+{ print_edges 0.000001 2> err || echo "$?" > code; } | head -n 4 > out
+expect_text out 'along bottom'
 test "$(cat code)" -eq 141
 test ! -s err
 
