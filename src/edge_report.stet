@@ -1,8 +1,10 @@
 // Lays out and prints the edge list, and words the refusals of lengths.
 import io
+import ./edge_listing { Family }
 import ./edges { Edges }
 import ./geometry { Corner, Positive, Sketch }
 import ./grid { Lines }
+import ./listing { aligned }
 import ./projection { Tenths }
 import ./report { closing, sketch_text, table_line }
 import ./ruler { Ruler }
@@ -10,6 +12,9 @@ import ./taped { Problem }
 
 // Prints the list a line at a time, so that a grid of any size fits in memory.
 pub fn print_edges(edges: Edges, sketch: Sketch, spacing: Positive) {
+  claim never panics except ["deep recursion"]
+  claim if succeeds { io.printed() == whole_list(edges, sketch, spacing) }
+
   io.write_stdout(
     "All lengths are in millimeters. Each true distance is within its bound of the one listed.\n\n"
   )
@@ -20,8 +25,23 @@ pub fn print_edges(edges: Edges, sketch: Sketch, spacing: Positive) {
   io.write_stdout(closing(max(largest_across, largest_down)))
 }
 
+pub spec fn whole_list(edges: Edges, sketch: Sketch, spacing: Positive) -> [u8] {
+  edge_listing.whole_text(
+    edges,
+    sketch,
+    spacing,
+    columns(edges, sketch, spacing).widths(),
+    rows(edges, sketch, spacing).widths(),
+  )
+}
+
 // The columns or the rows, and the two edges that they run between.
 data Section { headings: List<Text>, lines: Lines, first: Ruler, second: Ruler }
+  where headings.size == 6
+
+spec fn Section.family(self) -> Family {
+  Family { side: @lines.length, spacing: @lines.spacing, first: @first, second: @second }
+}
 
 fn columns(edges: Edges, sketch: Sketch, spacing: Positive) -> Section {
   Section {
@@ -43,11 +63,23 @@ fn rows(edges: Edges, sketch: Sketch, spacing: Positive) -> Section {
 
 // Returns the section's largest bound.
 fn print_section(section: Section) -> Tenths {
+  spec family = section.family()
+  claim never panics except ["deep recursion"]
+  claim if succeeds {
+    io.printed()
+      == aligned(section.headings, section.widths()) + family.text(section.widths(), family.count())
+  }
+
+  claim if succeeds { result.units == family.largest(family.count()) }
+
   widths = section.widths()
   io.write_stdout(table_line(section.headings, widths))
 
   var largest_bound: Tenths = 0
   for line in 0..=section.lines.last() {
+    invariant io.printed() == aligned(section.headings, widths) + family.text(widths, line)
+    invariant largest_bound.units == family.largest(line)
+
     entry = section.entry(line)
     largest_bound = max(largest_bound, entry.bound)
     io.write_stdout(table_line(entry.cells, widths))
@@ -59,6 +91,11 @@ fn print_section(section: Section) -> Tenths {
 data Entry { cells: List<Text>, bound: Tenths }
 
 fn Section.entry(self, line: Int) -> Entry {
+  proved require 0 <= line < @family().count()
+  claim never panics except ["deep recursion"]
+  claim result.cells == @family().cells(line), result.cells.size == 6
+  claim result.bound.units == @family().bound_at(line)
+
   first = @first.distance(@lines.position(line), @lines.length)
   second = @second.distance(@lines.position(line), @lines.length)
   cells: List<Text> = [
@@ -78,6 +115,9 @@ const lines_previewed = 1000
 
 // The last line has the longest position and distances, but any line may have the longest bound.
 fn Section.widths(self) -> List<Int> {
+  claim never panics except ["deep recursion"]
+  claim result.size == 6
+
   var widths: List<Int> = @headings.map(heading => heading.size)
   for line in 0..min(@lines.last(), lines_previewed) { widen(edit widths, @entry(line).cells) }
   widen(edit widths, @entry(@lines.last()).cells)

@@ -3,9 +3,13 @@
 // The perspective mapping weighs a corner by the area of the opposite corner's triangle, as
 // src/homography.stet explains.
 import big { Integer }
+import ./edge_ideal { segment_of, tapes_of }
 import ./geometry { Edge, Quad, Tolerance, Vertex }
+import ./ideal { shape_of, spot_of }
 import ./outline { Outline }
-import ./roots { floor_sqrt }
+import ./proofs/areas
+import ./proofs/segments
+import ./roots { floor_sqrt, is_floor_sqrt }
 import ./ruler { Ruler, Span }
 import ./taped { TapedOutline, triangle_at }
 import ./triangle { squared }
@@ -22,6 +26,9 @@ pub fn Edges.at(self, edge: Edge) -> read Ruler {
 }
 
 pub fn from_corners(outline: Outline) -> Edges {
+  claim never panics except ["deep recursion"]
+  claim terminates
+
   Edges {
     top: corner_ruler(outline, :top),
     right: corner_ruler(outline, :right),
@@ -34,36 +41,59 @@ pub fn from_corners(outline: Outline) -> Edges {
 // least length may not be, so the length's limits are worked out separately.
 fn corner_ruler(outline: Outline, edge: Edge) -> Ruler {
   measured = span_of(outline.corners, edge)
-  var least = measured, most = measured
+  (lightest, heaviest) = weight_limits(outline, edge)
+  offset = outline.corners.at(edge.end).minus(outline.corners.at(edge.start))
+  proof segments.edge_is_limited(shape_of(outline.corners), edge, outline.winding)
+  Ruler(
+    measured,
+    least: Span { ..lightest, squared_length: least_squared_length(offset, outline.tolerance) },
+    most: Span { ..heaviest, squared_length: most_squared_length(offset, outline.tolerance) },
+  )
+}
+
+// The spans whose ends are lightest and heaviest, of the measured outline's and its extremes'.
+fn weight_limits(outline: Outline, edge: Edge) -> (Span, Span) {
+  claim result.0.segment().has_weights(), result.1.segment().has_weights()
+
+  var lightest = span_of(outline.corners, edge), heaviest = lightest
   for extreme in outline.extremes {
+    invariant lightest.segment().has_weights(), heaviest.segment().has_weights()
+
     span = span_of(extreme, edge)
-    if span.has_lighter_end_than(least) { least = span }
-    if most.has_lighter_end_than(span) { most = span }
+    if span.has_lighter_end_than(lightest) { lightest = span }
+    if heaviest.has_lighter_end_than(span) { heaviest = span }
   }
 
-  offset = outline.corners.at(edge.end).minus(outline.corners.at(edge.start))
-  Ruler {
-    measured,
-    least: Span { ..least, squared_length: shortest(offset, outline.tolerance).squared_length() },
-    most: Span { ..most, squared_length: longest(offset, outline.tolerance).squared_length() },
-  }
+  (lightest, heaviest)
 }
 
 fn span_of(quad: Quad, edge: Edge) -> Span {
+  claim result.segment() == segment_of(shape_of(quad), edge)
+
   Span {
-    squared_length: quad.at(edge.end).minus(quad.at(edge.start)).squared_length(),
+    squared_length: quad.at(edge.end).squared_distance_to(quad.at(edge.start)),
     start_weight: quad.turn(edge.start.opposite).abs(),
     end_weight: quad.turn(edge.end.opposite).abs(),
   }
 }
 
 // Both corners may be off, so the offset between them may be off by twice the tolerance.
-fn shortest(offset: Vertex, tolerance: Tolerance) -> Vertex {
-  Vertex { x: shortened(offset.x, tolerance), y: shortened(offset.y, tolerance) }
+fn least_squared_length(offset: Vertex, tolerance: Tolerance) -> Integer {
+  proved require spot_of(offset).is_in_reach(1 << 64)
+  claim result.value() == segments.shortest(spot_of(offset), tolerance.units).squared_length()
+  claim 0 <= result.value() <= 1 << 132
+
+  proof segments.square_is_limited(segments.shortest(spot_of(offset), tolerance.units))
+  Vertex { x: shortened(offset.x, tolerance), y: shortened(offset.y, tolerance) }.squared_length()
 }
 
-fn longest(offset: Vertex, tolerance: Tolerance) -> Vertex {
-  Vertex { x: lengthened(offset.x, tolerance), y: lengthened(offset.y, tolerance) }
+fn most_squared_length(offset: Vertex, tolerance: Tolerance) -> Integer {
+  proved require spot_of(offset).is_in_reach(1 << 64)
+  claim result.value() == segments.longest(spot_of(offset), tolerance.units).squared_length()
+  claim 0 <= result.value() <= 1 << 132
+
+  proof segments.square_is_limited(segments.longest(spot_of(offset), tolerance.units))
+  Vertex { x: lengthened(offset.x, tolerance), y: lengthened(offset.y, tolerance) }.squared_length()
 }
 
 fn shortened(gap: Integer, tolerance: Tolerance) -> Integer {
@@ -76,6 +106,9 @@ fn lengthened(gap: Integer, tolerance: Tolerance) -> Integer {
 }
 
 pub fn from_lengths(outline: TapedOutline) -> Edges {
+  claim never panics except ["deep recursion"]
+  claim terminates
+
   Edges {
     top: taped_ruler(outline, :top),
     right: taped_ruler(outline, :right),
@@ -91,7 +124,9 @@ fn taped_ruler(outline: TapedOutline, edge: Edge) -> Ruler {
   length = outline.lengths.along(edge)
   start = triangle_at(outline.lengths, edge.start.opposite)
   end = triangle_at(outline.lengths, edge.end.opposite)
-  Ruler {
+  proof areas.areas_are_positive(start.trio(), tolerance.units)
+  proof areas.areas_are_positive(end.trio(), tolerance.units)
+  Ruler(
     measured: leaning_to_start(squared(length), start.heron(), end.heron()),
     least: leaning_to_start(
       squared(length, -tolerance.units),
@@ -103,15 +138,25 @@ fn taped_ruler(outline: TapedOutline, edge: Edge) -> Ruler {
       start.least_heron(tolerance),
       end.most_heron(tolerance),
     ),
-  }
+  )
 }
 
 // `start` and `end` are the squares of the weights. Multiplying both weights by one of them leaves
 // one root to round, and that's a whole number if the lengths are exactly those of a flat outline.
 fn leaning_to_start(squared_length: Integer, start: Integer, end: Integer) -> Span {
+  proved require start.value() > 0, end.value() > 0
+  claim result.squared_length == squared_length, result.start_weight == start
+  claim is_floor_sqrt(result.end_weight.value(), start.value() * end.value())
+  claim result.end_weight.value() > 0
+
   Span { squared_length, start_weight: start, end_weight: floor_sqrt(start.mul(end)) }
 }
 
 fn leaning_to_end(squared_length: Integer, start: Integer, end: Integer) -> Span {
+  proved require start.value() > 0, end.value() > 0
+  claim result.squared_length == squared_length, result.end_weight == end
+  claim is_floor_sqrt(result.start_weight.value(), start.value() * end.value())
+  claim result.start_weight.value() > 0
+
   Span { squared_length, start_weight: floor_sqrt(start.mul(end)), end_weight: end }
 }

@@ -121,7 +121,7 @@ pub fn Quad.squared_edge(self, corner: Corner) -> Integer {
   @at(corner.next).squared_distance_to(@at(corner))
 }
 
-fn Vertex.squared_distance_to(self, other: Vertex) -> Integer {
+pub fn Vertex.squared_distance_to(self, other: Vertex) -> Integer {
   claim result.value() == squared_distance(spot_of(self), spot_of(other))
 
   @minus(other).squared_length()

@@ -6,11 +6,15 @@
 // with short diagonals, and short sides with long diagonals. If the falling diagonal is too short
 // in the first and too long in the second, it's exact somewhere on the way from one to the other.
 import big { Integer }
+import ./edge_ideal { Tapes, tapes_of }
 import ./geometry { Lengths, Tolerance }
+import ./proofs/agreement { agree, cosine, overshoots, reaches, stretch }
 import ./triangle { changed, heron_of, square }
 
 // Each corner's triangle has to be firm, so that none goes flat on that way.
 pub fn lengths_agree(lengths: Lengths, tolerance: Tolerance) -> Bool {
+  claim result == agree(tapes_of(lengths), tolerance.units)
+
   stretched(lengths, tolerance.units).falling_fit() != :too_long
     and stretched(lengths, -tolerance.units).falling_fit() != :too_short
 }
@@ -25,8 +29,22 @@ data Frame {
   falling: Integer,
 }
 
+spec fn Frame.tapes(self) -> Tapes {
+  Tapes {
+    top: @top.value(),
+    right: @right.value(),
+    bottom: @bottom.value(),
+    left: @left.value(),
+    rising: @rising.value(),
+    falling: @falling.value(),
+  }
+}
+
 // Adds `change` to the sides, and takes it from the diagonals.
 fn stretched(lengths: Lengths, change: Int) -> Frame {
+  proved require change > Int.min_value()
+  claim result.tapes() == stretch(tapes_of(lengths), change)
+
   Frame {
     top: changed(lengths.top, change),
     right: changed(lengths.right, change),
@@ -42,13 +60,12 @@ type Fit = too_short | exact | too_long
 // Compares the falling diagonal with the shortest way between its corners that crosses the rising
 // one. If the hinged outline caves in, that way runs along two sides, which are longer than it.
 fn Frame.falling_fit(self) -> Fit {
-  if not is_convex_at(@top, @right, @left, @bottom, @rising) { return :too_short }
-  if not is_convex_at(@left, @bottom, @top, @right, @rising) { return :too_short }
+  claim (result != :too_short) == reaches(@tapes())
+  claim (result == :too_long) == overshoots(@tapes())
 
-  // In a flat outline, this is the product of four times each triangle's area.
-  product = cosine_term(@top, @rising, @left)
-    .mul(cosine_term(@right, @rising, @bottom))
-    .sub(cosine_term(@top, @right, @falling).mul(square(@rising)).mul_int(2))
+  if not (@bulges() and @flipped().bulges()) { return :too_short }
+
+  product = @area_product()
   if product.sign() < 0 { return :too_short }
 
   upper = heron_of(square(@top), square(@rising), square(@left))
@@ -57,21 +74,36 @@ fn Frame.falling_fit(self) -> Fit {
   if order < 0 { :too_short } else if order == 0 { :exact } else { :too_long }
 }
 
-// Whether the two triangles' angles at one end of the hinge add up to less than 180 degrees, which
-// is when their cosines add up to more than 0. The near sides meet at that end.
-fn is_convex_at(
-  upper_near: Integer,
-  lower_near: Integer,
-  upper_far: Integer,
-  lower_far: Integer,
-  hinge: Integer,
-) -> Bool {
-  upper = cosine_term(upper_near, hinge, upper_far).mul(lower_near)
-  lower = cosine_term(lower_near, hinge, lower_far).mul(upper_near)
+// Whether the two triangles' angles at the top right add up to less than 180 degrees, which is when
+// their cosines add up to more than 0.
+fn Frame.bulges(self) -> Bool {
+  claim result == agreement.bulges(@tapes())
+
+  upper = cosine_term(@top, @rising, @left).mul(@right)
+  lower = cosine_term(@right, @rising, @bottom).mul(@top)
   upper.add(lower).sign() > 0
+}
+
+// Swaps the top-right and bottom-left corners.
+fn Frame.flipped(self) -> Frame {
+  claim result.tapes() == agreement.flipped(@tapes())
+
+  Frame { ..self, top: @left, right: @bottom, bottom: @right, left: @top }
+}
+
+// In a flat outline, this is 16 times the product of the two triangles' areas. It grows with the
+// falling diagonal.
+fn Frame.area_product(self) -> Integer {
+  claim result.value() == agreement.area_product(@tapes())
+
+  cosine_term(@top, @rising, @left)
+    .mul(cosine_term(@right, @rising, @bottom))
+    .sub(cosine_term(@top, @right, @falling).mul(square(@rising)).mul_int(2))
 }
 
 // Twice the product of two sides of a triangle and the cosine of the angle between them.
 fn cosine_term(a: Integer, b: Integer, opposite: Integer) -> Integer {
+  claim result.value() == cosine(a.value(), b.value(), opposite.value())
+
   square(a).add(square(b)).sub(square(opposite))
 }

@@ -1,10 +1,11 @@
 import cli
 import io
 import tasks
+import ./edge_ideal { Tapes, tapes_of }
 import ./edge_report
 import ./edges { Edges }
 import ./geometry { Lengths, Point, Positive, Quad, Sketch, Tolerance }
-import ./ideal { shape_of }
+import ./ideal { Shape, Spot, shape_of }
 import ./listing
 import ./outline { Outline }
 import ./projection { Projection }
@@ -48,9 +49,46 @@ Options is cli.Cli {
   falling as "--falling MM"
 }
 
+// The corners in nanometers, if all four were given and no length was.
+spec fn Options.shape(self) -> Shape? {
+  if (@top else @right else @bottom else @left else @rising else @falling) is not none {
+    return none
+  }
+
+  Shape {
+    top_left: spot_at(try @top_left),
+    top_right: spot_at(try @top_right),
+    bottom_right: spot_at(try @bottom_right),
+    bottom_left: spot_at(try @bottom_left),
+  }
+}
+
+spec fn spot_at(point: Point) -> Spot { Spot { x: point.x.units, y: point.y.units } }
+
+// The lengths in nanometers, if all six were given and no corner was.
+spec fn Options.tapes(self) -> Tapes? {
+  if (@top_left else @top_right else @bottom_right else @bottom_left) is not none { return none }
+  Tapes {
+    top: (try @top).units,
+    right: (try @right).units,
+    bottom: (try @bottom).units,
+    left: (try @left).units,
+    rising: (try @rising).units,
+    falling: (try @falling).units,
+  }
+}
+
 type Measurements = corners(Quad) | lengths(Lengths)
 
 fn Options.measurements(self) -> Measurements {
+  claim succeeds == (@shape() is not none or @tapes() is not none)
+  claim if succeeds {
+    match result {
+      :corners(corners) => @shape() == shape_of(corners) and shape_of(corners).is_in_reach(1 << 63)
+      :lengths(lengths) => @tapes() == tapes_of(lengths)
+    }
+  }
+
   has_corner = [@top_left, @top_right, @bottom_right, @bottom_left].any(given => given is not none)
   has_length = [@top, @right, @bottom, @left, @rising, @falling].any(given => given is not none)
   if has_corner and has_length {
@@ -121,6 +159,32 @@ fn report_lost_output(e: io.Error) -> u8 {
 }
 
 fn run(options: Options) -> u8 {
+  claim never panics except ["deep recursion"]
+
+  // Anything but four corners alone or six lengths alone is a wrong option.
+  claim (result == 2) == (options.shape() is none and options.tapes() is none)
+  claim if result == 2 { io.write_stdout never called }
+
+  // Otherwise they're passed on just as they were given, to decide the output and the exit code.
+  claim if options.shape() is some(shape) {
+    any run_with_corners(given, corners) returned code {
+      given == options and shape_of(corners) == shape and result == code
+    }
+  }
+
+  claim if options.tapes() is some(tapes) {
+    any run_with_lengths(given, lengths) returned code {
+      given == options and tapes_of(lengths) == tapes and result == code
+    }
+  }
+
+  claim run_with_corners.calls.size + run_with_lengths.calls.size <= 1
+  claim never uses Stdout except [cli.report, run_with_corners, run_with_lengths]
+
+  // The exit code says whether all of the output was written.
+  claim (result is 3 | 141) == (io.write_stdout failed _)
+  claim result is 0 | 1 | 2 | 3 | 141
+
   measurements = options.measurements() catch e { return cli.report(e) }
   match measurements {
     :corners(corners) => run_with_corners(options, corners)
@@ -157,6 +221,15 @@ fn run_with_corners(options: Options, corners: Quad) -> u8 {
     }
   }
 
+  // So is the edge list.
+  claim if result == 0 and options.edges {
+    any edges.from_corners(wall) returned rulers {
+      wall.corners == corners
+        and wall.tolerance == options.tolerance
+        and io.printed() == edge_report.whole_list(rulers, options.sketch, options.spacing)
+    }
+  }
+
   wall = Outline(corners, options.tolerance) catch problem {
     return refuse(report.explanation(problem))
   }
@@ -170,6 +243,25 @@ fn run_with_corners(options: Options, corners: Quad) -> u8 {
 }
 
 fn run_with_lengths(options: Options, lengths: Lengths) -> u8 {
+  claim never panics except ["deep recursion"]
+
+  // Bad lengths get an explanation and no list, and sound ones aren't refused.
+  claim (result == 1) == not taped.is_usable(tapes_of(lengths), options.tolerance.units)
+  claim if result == 1 { io.print_error called and io.printed() == [] }
+
+  // The exit code says whether all of the output was written.
+  claim (result is 3 | 141) == (io.write_stdout failed _)
+  claim result is 0 | 1 | 3 | 141
+
+  // The list is for the very sketch, spacing, lengths and tolerance that were given.
+  claim if result == 0 {
+    any edges.from_lengths(wall) returned rulers {
+      wall.lengths == lengths
+        and wall.tolerance == options.tolerance
+        and io.printed() == edge_report.whole_list(rulers, options.sketch, options.spacing)
+    }
+  }
+
   wall = TapedOutline(lengths, options.tolerance) catch problem {
     return refuse(edge_report.explanation(problem))
   }
@@ -178,6 +270,13 @@ fn run_with_lengths(options: Options, lengths: Lengths) -> u8 {
 }
 
 fn list_edges(options: Options, rulers: Edges) -> u8 {
+  claim never panics except ["deep recursion"]
+  claim (result is 3 | 141) == (io.write_stdout failed _)
+  claim result is 0 | 3 | 141
+  claim if result == 0 {
+    io.printed() == edge_report.whole_list(rulers, options.sketch, options.spacing)
+  }
+
   edge_report.print_edges(rulers, options.sketch, options.spacing) catch e {
     return report_lost_output(e)
   }

@@ -1,16 +1,39 @@
 // Works out how far along an edge a grid line ends, and how far off that can be.
 import big { Integer }
+import ./edge_ideal { Segment }
 import ./geometry { Length, Positive }
 import ./projection { Tenths, nanometers_per_tenth }
+import ./proofs/segments
 import ./roots { Root }
 
 // All that the perspective mapping depends on along one edge: the edge's length in nanometers, and
 // the ratio of its two corners' weights. A heavier corner draws the grid's lines toward it.
 pub data Span { squared_length: Integer, start_weight: Integer, end_weight: Integer }
 
+pub spec fn Span.segment(self) -> Segment {
+  Segment {
+    squared_length: @squared_length.value(),
+    start_weight: @start_weight.value(),
+    end_weight: @end_weight.value(),
+  }
+}
+
+// Any span that comes from the options is short enough for its tenths to fit in an Int.
+pub spec fn Span.is_sound(self) -> Bool {
+  @segment().is_sound() and @squared_length.value() <= 1 << 132
+}
+
 // One edge. A distance grows with the length and with the end's weight, so the true one is between
 // those for `least` and `most`, which have both at a limit of the tolerance.
-pub data Ruler { measured: Span, least: Span, most: Span }
+pub type Ruler { pub readonly measured: Span, pub readonly least: Span, pub readonly most: Span }
+  claim @measured.is_sound(), @least.is_sound(), @most.is_sound()
+
+pub fn Ruler.new(measured: Span, least: Span, most: Span) -> Ruler {
+  proved require measured.is_sound(), least.is_sound(), most.is_sound()
+  claim result.measured == measured, result.least == least, result.most == most
+
+  Ruler { measured, least, most }
+}
 
 // The true distance is no more than `bound` from `length`.
 pub data Distance { length: Tenths, bound: Tenths }
@@ -18,11 +41,30 @@ pub data Distance { length: Tenths, bound: Tenths }
 // For the line that's `position` along a side of the sketch.
 pub fn Ruler.distance(self, position: Length, side: Positive) -> Distance {
   require 0 <= position <= side
+  claim never panics except ["deep recursion"]
+  claim terminates
+  claim @measured.segment()
+    .distance_to(position.units, side.units, 100_000)
+    .rounds_to(result.length.units)
+  claim @least.segment()
+    .distance_to(position.units, side.units, 100_000)
+    .is_at_least(result.length.units - result.bound.units)
+  claim @most.segment()
+    .distance_to(position.units, side.units, 100_000)
+    .is_at_most(result.length.units + result.bound.units)
 
   listed = tenths(@measured.tenths_to(position, side).nearest())
   least = tenths(@least.tenths_to(position, side).floor())
   most = tenths(@most.tenths_to(position, side).ceiling())
-  Distance { length: listed, bound: max(most - listed, listed - least) }
+  bound = max(most - listed, listed - least)
+  proof {
+    lowest = @least.segment().distance_to(position.units, side.units, 100_000)
+    highest = @most.segment().distance_to(position.units, side.units, 100_000)
+    segments.limits_can_widen(lowest, listed.units - bound.units, least.units)
+    segments.limits_can_widen(highest, most.units, listed.units + bound.units)
+  }
+
+  Distance { length: listed, bound }
 }
 
 // Compares the two ends' weights, each as a multiple of its start's.
@@ -31,11 +73,19 @@ pub fn Span.has_lighter_end_than(self, other: Span) -> Bool {
 }
 
 fn Span.tenths_to(self, position: Length, side: Positive) -> Root {
+  proved require @is_sound(), 0 <= position <= side
+  claim result.surd() == @segment().distance_to(position.units, side.units, 100_000)
+  claim result.surd().is_sound(), result.surd().is_at_most(1 << 50)
+
+  proof segments.distance_is_limited(@segment(), position.units, side.units)
   part = @end_weight.mul_int(position.units)
   whole = part.add(@start_weight.mul_int(side.units - position.units)).mul_int(nanometers_per_tenth)
   Root { square: @squared_length.mul(part).mul(part), divisor: whole.mul(whole) }
 }
 
 fn tenths(count: Integer) -> Tenths {
+  proved require 0 <= count.value() <= 1 << 50
+  claim result.units == count.value()
+
   Tenths.units(count.to_int() else panic("an edge is less than 2^50 tenths long"))
 }

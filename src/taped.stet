@@ -1,7 +1,9 @@
 // Decides whether six taped lengths can be used, and if not, says why.
+import ./edge_ideal { Tapes, tapes_of }
 import ./geometry { Corner, Lengths, Tolerance }
 import ./hinge { lengths_agree }
 import ./outline { area_limit, straightness_limit }
+import ./proofs/agreement { agree }
 import ./triangle { Triangle, squared }
 
 pub type Problem =
@@ -11,8 +13,24 @@ pub type Problem =
 
 // A wall area whose lengths have passed the checks.
 pub type TapedOutline { pub readonly lengths: Lengths, pub readonly tolerance: Tolerance }
+  claim is_usable(tapes_of(@lengths), @tolerance.units)
+
+// The rule for which lengths are accepted.
+pub spec fn is_usable(tapes: Tapes, tolerance: Int) -> Bool {
+  tapes.are_firm(tolerance) and tapes.are_stable() and agree(tapes, tolerance)
+}
 
 pub fn TapedOutline.new(lengths: Lengths, tolerance: Tolerance) -> TapedOutline {
+  spec tapes = tapes_of(lengths)
+  claim never panics except ["deep recursion"]
+  claim terminates
+  claim succeeds == is_usable(tapes, tolerance.units)
+  claim if succeeds { result.lengths == lengths and result.tolerance == tolerance }
+  claim (fails Problem.disagree)
+    == (tapes.are_firm(tolerance.units)
+      and tapes.are_stable()
+      and not agree(tapes, tolerance.units))
+
   if loose_corner(lengths, tolerance) is some(corner) { fail Problem.no_triangle(corner) }
   if unstable_corner(lengths) is some(corner) { fail Problem.nearly_in_line(corner) }
   if not lengths_agree(lengths, tolerance) { fail Problem.disagree }
@@ -21,6 +39,8 @@ pub fn TapedOutline.new(lengths: Lengths, tolerance: Tolerance) -> TapedOutline 
 }
 
 pub fn triangle_at(lengths: Lengths, corner: Corner) -> Triangle {
+  claim result.trio() == tapes_of(lengths).trio(corner)
+
   Lengths { top, right, bottom, left, rising, falling } = lengths
   match corner {
     :top_left => Triangle { arriving: left, leaving: top, diagonal: rising }
@@ -31,15 +51,21 @@ pub fn triangle_at(lengths: Lengths, corner: Corner) -> Triangle {
 }
 
 fn loose_corner(lengths: Lengths, tolerance: Tolerance) -> Corner? {
+  claim (result is none) == tapes_of(lengths).are_firm(tolerance.units)
+
   Corner.all.first_where(corner => not triangle_at(lengths, corner).is_firm(tolerance))
 }
 
 fn unstable_corner(lengths: Lengths) -> Corner? {
+  claim (result is none) == tapes_of(lengths).are_stable()
+
   Corner.all.first_where(corner => not is_stable(lengths, corner))
 }
 
 // These are the limits that corners have, with both sides squared.
 fn is_stable(lengths: Lengths, corner: Corner) -> Bool {
+  claim result == tapes_of(lengths).are_stable_at(corner)
+
   own = triangle_at(lengths, corner)
   opposite = triangle_at(lengths, corner.opposite)
 

@@ -1,0 +1,119 @@
+// The terms that the claims about the edge list are written in, beside those of src/ideal.stet.
+// Their numbers are exact and have no limit, and they call none of the program's code.
+import ./geometry { Corner, Edge, Lengths }
+import ./ideal { Shape, squared_distance }
+
+// The square root of `square / divisor`.
+pub spec data Surd { square: Int, divisor: Int }
+
+pub spec fn Surd.is_sound(self) -> Bool { @square >= 0 and @divisor > 0 }
+
+pub spec fn Surd.is_at_most(self, n: Int) -> Bool { n >= 0 and @square <= n * n * @divisor }
+
+pub spec fn Surd.is_at_least(self, n: Int) -> Bool { n <= 0 or n * n * @divisor <= @square }
+
+pub spec fn Surd.doubled(self) -> Surd { Surd { square: 4 * @square, divisor: @divisor } }
+
+// It's at most a half from `n`, and if it's exactly a half, `n` is even.
+pub spec fn Surd.rounds_to(self, n: Int) -> Bool {
+  twice = @doubled()
+  twice.is_at_least(2 * n - 1)
+    and twice.is_at_most(2 * n + 1)
+    and (n % 2 == 0 or not (twice.is_at_most(2 * n - 1) or twice.is_at_least(2 * n + 1)))
+}
+
+// An edge's length, and the weights of its two corners.
+pub spec data Segment { squared_length: Int, start_weight: Int, end_weight: Int }
+
+pub spec fn Segment.has_weights(self) -> Bool { @start_weight > 0 and @end_weight > 0 }
+
+pub spec fn Segment.is_sound(self) -> Bool { @squared_length >= 0 and @has_weights() }
+
+// The distance to the line that's `position` along a side of the sketch, as a number of `unit`s.
+pub spec fn Segment.distance_to(self, position: Int, side: Int, unit: Int) -> Surd {
+  opaque
+  part = @end_weight * position
+  whole = (part + @start_weight * (side - position)) * unit
+  Surd { square: @squared_length * part * part, divisor: whole * whole }
+}
+
+// The mapping weighs a corner by the area of the opposite corner's triangle.
+pub spec fn segment_of(shape: Shape, edge: Edge) -> Segment {
+  start = shape.turn(edge.start.opposite)
+  end = shape.turn(edge.end.opposite)
+  Segment {
+    squared_length: squared_distance(shape.at(edge.end), shape.at(edge.start)),
+    start_weight: max(start, -start),
+    end_weight: max(end, -end),
+  }
+}
+
+// Six lengths.
+pub spec data Tapes { top: Int, right: Int, bottom: Int, left: Int, rising: Int, falling: Int }
+
+pub spec fn tapes_of(lengths: Lengths) -> Tapes {
+  Tapes {
+    top: lengths.top.units,
+    right: lengths.right.units,
+    bottom: lengths.bottom.units,
+    left: lengths.left.units,
+    rising: lengths.rising.units,
+    falling: lengths.falling.units,
+  }
+}
+
+pub spec fn Tapes.along(self, edge: Edge) -> Int {
+  match edge {
+    :top => @top
+    :right => @right
+    :bottom => @bottom
+    :left => @left
+  }
+}
+
+// A corner's two sides, `a` and `b`, and the diagonal across them.
+pub spec data Trio { a: Int, b: Int, c: Int }
+
+pub spec fn Tapes.trio(self, corner: Corner) -> Trio {
+  match corner {
+    :top_left => Trio { a: @left, b: @top, c: @rising }
+    :top_right => Trio { a: @top, b: @right, c: @falling }
+    :bottom_right => Trio { a: @right, b: @bottom, c: @rising }
+    :bottom_left => Trio { a: @bottom, b: @left, c: @falling }
+  }
+}
+
+// Any two lengths together exceed the third by more than three times the tolerance.
+pub spec fn Trio.is_firm(self, tolerance: Int) -> Bool {
+  @a + @b - @c > 3 * tolerance and @b + @c - @a > 3 * tolerance and @c + @a - @b > 3 * tolerance
+}
+
+pub spec fn Tapes.are_firm(self, tolerance: Int) -> Bool {
+  @trio(:top_left).is_firm(tolerance)
+    and @trio(:top_right).is_firm(tolerance)
+    and @trio(:bottom_right).is_firm(tolerance)
+    and @trio(:bottom_left).is_firm(tolerance)
+}
+
+// The square of four times a triangle's area, from the squares of its lengths.
+pub spec fn heron(x: Int, y: Int, z: Int) -> Int {
+  opaque
+  2 * (x * y + y * z + z * x) - x * x - y * y - z * z
+}
+
+pub spec fn Trio.heron(self) -> Int { heron(@a * @a, @b * @b, @c * @c) }
+
+// The corner's triangle is at least 1/49 of the opposite one, so 1/50 of both, and the sine of its
+// angle is at least 1/60.
+pub spec fn Tapes.are_stable_at(self, corner: Corner) -> Bool {
+  own = @trio(corner)
+  49 * 49 * own.heron() >= @trio(corner.opposite).heron()
+    and 900 * own.heron() >= (own.a * own.a) * (own.b * own.b)
+}
+
+pub spec fn Tapes.are_stable(self) -> Bool {
+  @are_stable_at(:top_left)
+    and @are_stable_at(:top_right)
+    and @are_stable_at(:bottom_right)
+    and @are_stable_at(:bottom_left)
+}

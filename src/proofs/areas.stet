@@ -1,0 +1,168 @@
+// The least and the most area that a triangle can have within the tolerance.
+import /src/edge_ideal { Trio, heron }
+import ./bounds { squares_keep_order }
+
+pub spec fn square_of(n: Int) -> Int { n * n }
+
+// Each of the three squares is between its `low` and its `high`.
+pub spec data Limits { low: Trio, high: Trio }
+
+pub spec fn limits_of(trio: Trio, tolerance: Int) -> Limits {
+  Limits { low: squares(trio, -tolerance), high: squares(trio, tolerance) }
+}
+
+spec fn squares(trio: Trio, change: Int) -> Trio {
+  Trio {
+    a: square_of(trio.a + change),
+    b: square_of(trio.b + change),
+    c: square_of(trio.c + change),
+  }
+}
+
+pub spec fn Limits.least(self) -> Int { min(@least_with(@low.a), @least_with(@high.a)) }
+
+pub spec fn Limits.least_with(self, x: Int) -> Int {
+  min(
+    min(heron(x, @low.b, @low.c), heron(x, @low.b, @high.c)),
+    min(heron(x, @high.b, @low.c), heron(x, @high.b, @high.c)),
+  )
+}
+
+pub spec fn Limits.most(self) -> Int {
+  heron(
+    max(@low.a, min(@high.a, @high.b + @high.c)),
+    max(@low.b, min(@high.b, @high.c + @high.a)),
+    max(@low.c, min(@high.c, @high.a + @high.b)),
+  )
+}
+
+pub proof fn triangle_has_area(a: Int, b: Int, c: Int) {
+  require a + b > c, b + c > a, c + a > b
+  claim heron(a * a, b * b, c * c) > 0
+
+  outer = (a + b + c) * (a + b - c)
+  inner = (b + c - a) * (c + a - b)
+  product_is_positive(a + b + c, a + b - c)
+  product_is_positive(b + c - a, c + a - b)
+  product_is_positive(outer, inner)
+  heron_factors(a, b, c)
+}
+
+proof fn heron_factors(a: Int, b: Int, c: Int) {
+  claim heron(a * a, b * b, c * c) == ((a + b + c) * (a + b - c)) * ((b + c - a) * (c + a - b))
+}
+
+pub proof fn product_is_positive(a: Int, b: Int) {
+  require a > 0, b > 0
+  claim a * b > 0
+}
+
+pub proof fn areas_are_positive(trio: Trio, tolerance: Int) {
+  require tolerance >= 0, trio.is_firm(tolerance)
+  claim trio.heron() > 0,
+    limits_of(trio, tolerance).least() > 0,
+    limits_of(trio, tolerance).most() > 0
+
+  t = tolerance
+  triangle_has_area(trio.a, trio.b, trio.c)
+  triangle_has_area(trio.a - t, trio.b - t, trio.c - t)
+  triangle_has_area(trio.a - t, trio.b - t, trio.c + t)
+  triangle_has_area(trio.a - t, trio.b + t, trio.c - t)
+  triangle_has_area(trio.a - t, trio.b + t, trio.c + t)
+  triangle_has_area(trio.a + t, trio.b - t, trio.c - t)
+  triangle_has_area(trio.a + t, trio.b - t, trio.c + t)
+  triangle_has_area(trio.a + t, trio.b + t, trio.c - t)
+  triangle_has_area(trio.a + t, trio.b + t, trio.c + t)
+  squares_keep_order(trio.a - t, trio.a + t)
+  squares_keep_order(trio.b - t, trio.b + t)
+  squares_keep_order(trio.c - t, trio.c + t)
+  most_is_most(limits_of(trio, t), squares(trio, t))
+}
+
+pub spec fn Limits.has(self, point: Trio) -> Bool {
+  0 <= @low.a <= point.a <= @high.a
+    and 0 <= @low.b <= point.b <= @high.b
+    and 0 <= @low.c <= point.c <= @high.c
+}
+
+spec fn is_acute(squares: Trio) -> Bool {
+  squares.a <= squares.b + squares.c
+    and squares.b <= squares.c + squares.a
+    and squares.c <= squares.a + squares.b
+}
+
+proof fn acute_area_grows(small: Trio, large: Trio) {
+  require is_acute(small), is_acute(large)
+  require small.a <= large.a, small.b <= large.b, small.c <= large.c
+  claim heron(small.a, small.b, small.c) <= heron(large.a, large.b, large.c)
+
+  sum = Trio { a: small.a + large.a, b: small.b + large.b, c: small.c + large.c }
+  mul_nonnegative(large.a - small.a, sum.b + sum.c - sum.a)
+  mul_nonnegative(large.b - small.b, sum.c + sum.a - sum.b)
+  mul_nonnegative(large.c - small.c, sum.a + sum.b - sum.c)
+}
+
+proof fn heron_by_cosines(x: Int, y: Int, z: Int) {
+  claim heron(x, y, z) == 4 * (x * y) - square_of(z - x - y)
+  claim heron(x, y, z) == heron(y, z, x), heron(x, y, z) == heron(z, x, y)
+}
+
+// The angle across from `c` can be a right angle or more while the other two are at their longest.
+proof fn obtuse_is_most(limits: Limits, point: Trio) {
+  spec best = max(limits.low.c, limits.high.a + limits.high.b)
+
+  require limits.has(point)
+
+  claim heron(point.a, point.b, point.c) <= heron(limits.high.a, limits.high.b, best)
+
+  heron_by_cosines(point.a, point.b, point.c)
+  heron_by_cosines(limits.high.a, limits.high.b, best)
+  mul_monotonic(point.a, limits.high.a, point.b)
+  mul_monotonic(point.b, limits.high.b, limits.high.a)
+  if best > limits.high.a + limits.high.b {
+    squares_keep_order(best - limits.high.a - limits.high.b, point.c - point.a - point.b)
+  }
+}
+
+spec fn turned(trio: Trio) -> Trio { Trio { a: trio.b, b: trio.c, c: trio.a } }
+
+// Closing an obtuse angle to a right angle adds to the area.
+proof fn right_angle_adds_area(x: Int, y: Int, z: Int) {
+  claim heron(x, y, z) <= heron(x, y, x + y)
+  claim heron(x, y, z) <= heron(x, z + x, z)
+  claim heron(x, y, z) <= heron(y + z, y, z)
+
+  prove heron(x, y, x + y) - heron(x, y, z) == square_of(z - x - y)
+  prove heron(x, z + x, z) - heron(x, y, z) == square_of(y - z - x)
+  prove heron(y + z, y, z) - heron(x, y, z) == square_of(x - y - z)
+}
+
+pub proof fn most_is_most(limits: Limits, point: Trio) {
+  require limits.has(point)
+  claim heron(point.a, point.b, point.c) <= limits.most()
+
+  high = limits.high
+  if is_acute(high) {
+    closed = Trio {
+      a: min(point.a, point.b + point.c),
+      b: min(point.b, point.c + point.a),
+      c: min(point.c, point.a + point.b),
+    }
+
+    right_angle_adds_area(point.a, point.b, point.c)
+    acute_area_grows(closed, high)
+  } else if high.c > high.a + high.b {
+    obtuse_is_most(limits, point)
+  } else if high.a > high.b + high.c {
+    obtuse_is_most(Limits { low: turned(limits.low), high: turned(high) }, turned(point))
+    heron_by_cosines(point.a, point.b, point.c)
+    heron_by_cosines(max(limits.low.a, high.b + high.c), high.b, high.c)
+  } else {
+    obtuse_is_most(
+      Limits { low: turned(turned(limits.low)), high: turned(turned(high)) },
+      turned(turned(point)),
+    )
+    heron_by_cosines(point.a, point.b, point.c)
+    heron_by_cosines(high.a, max(limits.low.b, high.c + high.a), high.c)
+  }
+}
