@@ -1,7 +1,7 @@
 // The terms that the claims about the edge list are written in, beside those of src/ideal.stet.
 // Their numbers are exact and have no limit, and they call none of the program's code.
-import ./geometry { Corner, Edge, Lengths }
-import ./ideal { Shape, squared_distance }
+import ./geometry { Corner, Edge, Lengths, Positive, Sketch }
+import ./ideal { Matrix, Ray, Shape, Spot, squared_distance }
 
 // The square root of `square / divisor`.
 pub spec data Surd { square: Int, divisor: Int }
@@ -20,6 +20,41 @@ pub spec fn Surd.rounds_to(self, n: Int) -> Bool {
   twice.is_at_least(2 * n - 1)
     and twice.is_at_most(2 * n + 1)
     and (n % 2 == 0 or not (twice.is_at_most(2 * n - 1) or twice.is_at_least(2 * n + 1)))
+}
+
+// The side of the sketch that an edge stands for.
+pub spec fn side_of(sketch: Sketch, edge: Edge) -> Positive {
+  if edge is :top | :bottom { sketch.width } else { sketch.height }
+}
+
+// From a spot to a ray's position, as a number of `unit`s.
+pub spec fn distance_between(spot: Spot, ray: Ray, unit: Int) -> Surd {
+  opaque
+  Surd {
+    square: ray.offset_from(spot).squared_length(),
+    divisor: (ray.weight * unit) * (ray.weight * unit),
+  }
+}
+
+// This defines a distance: from the edge's left or top corner, to where the matrix puts the end of
+// the line that's at `position`. The shape is in units of 1/scale of a nanometer, and the distance
+// is in tenths of a millimeter.
+pub spec fn mapped_distance(
+  matrix: Matrix,
+  sketch: Sketch,
+  shape: Shape,
+  scale: Int,
+  edge: Edge,
+  position: Int,
+) -> Surd {
+  (corner, end_of_line) = match edge {
+    :top => (shape.top_left, matrix.apply(position, 0))
+    :bottom => (shape.bottom_left, matrix.apply(position, sketch.height.units))
+    :left => (shape.top_left, matrix.apply(0, position))
+    :right => (shape.top_right, matrix.apply(sketch.width.units, position))
+  }
+
+  distance_between(corner, end_of_line, 100_000 * scale)
 }
 
 // An edge's length, and the weights of its two corners.

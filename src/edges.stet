@@ -8,6 +8,7 @@ import ./geometry { Edge, Quad, Tolerance, Vertex }
 import ./ideal { shape_of, spot_of }
 import ./outline { Outline }
 import ./proofs/areas
+import ./proofs/corners
 import ./proofs/segments
 import ./roots { floor_sqrt, is_floor_sqrt }
 import ./ruler { Ruler, Span }
@@ -28,6 +29,9 @@ pub fn Edges.at(self, edge: Edge) -> read Ruler {
 pub fn from_corners(outline: Outline) -> Edges {
   claim never panics except ["deep recursion"]
   claim terminates
+  claim every edge: Edge {
+    corners.is_ruler_for(result.at(edge), shape_of(outline.corners), outline.tolerance.units, edge)
+  }
 
   Edges {
     top: corner_ruler(outline, :top),
@@ -40,6 +44,8 @@ pub fn from_corners(outline: Outline) -> Edges {
 // The ratio of two turns moves one way as one coordinate does, so its limits are at extremes. The
 // least length may not be, so the length's limits are worked out separately.
 fn corner_ruler(outline: Outline, edge: Edge) -> Ruler {
+  claim corners.is_ruler_for(result, shape_of(outline.corners), outline.tolerance.units, edge)
+
   measured = span_of(outline.corners, edge)
   (lightest, heaviest) = weight_limits(outline, edge)
   offset = outline.corners.at(edge.end).minus(outline.corners.at(edge.start))
@@ -53,15 +59,52 @@ fn corner_ruler(outline: Outline, edge: Edge) -> Ruler {
 
 // The spans whose ends are lightest and heaviest, of the measured outline's and its extremes'.
 fn weight_limits(outline: Outline, edge: Edge) -> (Span, Span) {
+  spec shape = shape_of(outline.corners)
+  spec tolerance = outline.tolerance.units
+
   claim result.0.segment().has_weights(), result.1.segment().has_weights()
+  claim every index in 0..256 {
+    corners.leans_between(
+      result.0.segment(),
+      result.1.segment(),
+      shape.extreme(tolerance, index),
+      edge,
+    )
+  }
 
   var lightest = span_of(outline.corners, edge), heaviest = lightest
-  for extreme in outline.extremes {
+  for at, extreme in outline.extremes {
     invariant lightest.segment().has_weights(), heaviest.segment().has_weights()
+    invariant every index in 0..at {
+      corners.leans_between(
+        lightest.segment(),
+        heaviest.segment(),
+        shape.extreme(tolerance, index),
+        edge,
+      )
+    }
 
+    spec before = (lightest.segment(), heaviest.segment())
     span = span_of(extreme, edge)
     if span.has_lighter_end_than(lightest) { lightest = span }
     if heaviest.has_lighter_end_than(span) { heaviest = span }
+    prove every index in 0..at {
+      corners.leans_between(
+        lightest.segment(),
+        heaviest.segment(),
+        shape.extreme(tolerance, index),
+        edge,
+      )
+    } by {
+      corners.wider_limits_hold(
+        before.0,
+        before.1,
+        lightest.segment(),
+        heaviest.segment(),
+        shape.extreme(tolerance, index),
+        edge,
+      )
+    }
   }
 
   (lightest, heaviest)

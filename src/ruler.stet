@@ -69,6 +69,8 @@ pub fn Ruler.distance(self, position: Length, side: Positive) -> Distance {
 
 // Compares the two ends' weights, each as a multiple of its start's.
 pub fn Span.has_lighter_end_than(self, other: Span) -> Bool {
+  claim result == not segments.leans_no_more(other.segment(), @segment())
+
   @end_weight.mul(other.start_weight).compare(other.end_weight.mul(@start_weight)) < 0
 }
 

@@ -218,3 +218,64 @@ pub proof fn turn_keeps_its_sign(
   prove has_sign(extreme.turn(corner), winding)
   prove has_sign(extreme.scaled(scale).turn(corner), winding)
 }
+
+// A sum of multiples of the turns is a score too.
+pub proof fn turns_keep_their_order(
+  truth: Shape,
+  center: Shape,
+  tolerance: Int,
+  scale: Int,
+  first: (Corner, Int),
+  second: (Corner, Int),
+) {
+  require scale > 0, truth.is_near(center.scaled(scale), tolerance * scale), first.0 != second.0
+  require every index in 0..256 {
+    turn_sum(center.extreme(tolerance, index), first, second) <= 0
+  }
+
+  claim turn_sum(truth, first, second) <= 0
+
+  probe = Ray { x: 0, y: 0, weight: 1 }
+  shares = two_turns(first, second)
+  index = worse_extreme(probe, shares, truth, center.scaled(scale), tolerance * scale)
+  extreme = center.extreme(tolerance, index)
+  extreme_scales(center, tolerance, index, scale)
+  turn_sum_is_a_score(truth, first, second)
+  turn_sum_is_a_score(extreme.scaled(scale), first, second)
+  turn_sum_scales(extreme, first, second, scale)
+  mul_monotonic(turn_sum(extreme, first, second), 0, scale * scale)
+}
+
+pub spec fn turn_sum(shape: Shape, first: (Corner, Int), second: (Corner, Int)) -> Int {
+  opaque
+  first.1 * shape.turn(first.0) + second.1 * shape.turn(second.0)
+}
+
+spec fn two_turns(first: (Corner, Int), second: (Corner, Int)) -> Shares {
+  Shares {
+    top_left: factor_of(:bottom_right, first, second),
+    top_right: factor_of(:bottom_left, first, second),
+    bottom_right: factor_of(:top_left, first, second),
+    bottom_left: factor_of(:top_right, first, second),
+  }
+}
+
+spec fn factor_of(corner: Corner, first: (Corner, Int), second: (Corner, Int)) -> Int {
+  if corner == first.0 { first.1 } else if corner == second.0 { second.1 } else { 0 }
+}
+
+proof fn turn_sum_is_a_score(shape: Shape, first: (Corner, Int), second: (Corner, Int)) {
+  require first.0 != second.0
+  claim score(Ray { x: 0, y: 0, weight: 1 }, two_turns(first, second), shape)
+    == turn_sum(shape, first, second)
+
+  score_is_a_sum(Ray { x: 0, y: 0, weight: 1 }, two_turns(first, second), shape)
+}
+
+proof fn turn_sum_scales(shape: Shape, first: (Corner, Int), second: (Corner, Int), scale: Int) {
+  claim turn_sum(shape.scaled(scale), first, second)
+    == turn_sum(shape, first, second) * (scale * scale)
+
+  turn_scales(shape, first.0, scale)
+  turn_scales(shape, second.0, scale)
+}

@@ -30,6 +30,148 @@ pub proof fn limits_can_widen(surd: Surd, low: Int, high: Int) {
   }
 }
 
+pub spec fn is_no_more(a: Surd, b: Surd) -> Bool {
+  opaque
+  a.is_sound() and b.is_sound() and a.square * b.divisor <= b.square * a.divisor
+}
+
+pub proof fn limits_carry(a: Surd, b: Surd, n: Int) {
+  require is_no_more(a, b)
+  claim if a.is_at_least(n) { b.is_at_least(n) }
+  claim if b.is_at_most(n) { a.is_at_most(n) }
+
+  fractions_keep_order(n * n, 1, a.square, a.divisor, b.square, b.divisor)
+  fractions_keep_order(a.square, a.divisor, b.square, b.divisor, n * n, 1)
+}
+
+// If a/p <= b/q and b/q <= c/r, then a/p <= c/r.
+pub proof fn fractions_keep_order(a: Int, p: Int, b: Int, q: Int, c: Int, r: Int) {
+  require p > 0, q > 0, r > 0
+  claim if a * q <= b * p and b * r <= c * q { a * r <= c * p }
+
+  if a * q <= b * p and b * r <= c * q {
+    mul_monotonic(a * q, b * p, r)
+    mul_monotonic(b * r, c * q, p)
+    prove (a * r) * q <= (c * p) * q
+  }
+}
+
+// The first's end is no heavier than the second's, for the same weight at the start.
+pub spec fn leans_no_more(a: Segment, b: Segment) -> Bool {
+  a.end_weight * b.start_weight <= b.end_weight * a.start_weight
+}
+
+pub spec fn is_inside(a: Segment, b: Segment) -> Bool {
+  a.is_sound() and b.is_sound() and a.squared_length <= b.squared_length and leans_no_more(a, b)
+}
+
+// The same segment, counted in units that are `scale` times smaller.
+pub spec fn scaled(segment: Segment, scale: Int) -> Segment {
+  Segment { ..segment, squared_length: segment.squared_length * (scale * scale) }
+}
+
+// A distance grows with the edge's length, with its end's weight and with the line's position.
+pub proof fn distance_grows(a: Segment, b: Segment, from: Int, to: Int, side: Int, unit: Int) {
+  require is_inside(a, b), 0 <= from <= to <= side, side > 0, unit > 0
+  claim is_no_more(a.distance_to(from, side, unit), b.distance_to(to, side, unit))
+
+  part_a = a.end_weight * from
+  part_b = b.end_weight * to
+  rest_a = a.start_weight * (side - from)
+  rest_b = b.start_weight * (side - to)
+  products_keep_order(from, to, side - to, side - from)
+  products_keep_order(
+    a.end_weight * b.start_weight,
+    b.end_weight * a.start_weight,
+    from * (side - to),
+    to * (side - from),
+  )
+  prove part_a * rest_b <= part_b * rest_a
+  prove part_a + rest_a > 0, part_b + rest_b > 0
+  mul_monotonic(part_a * (part_b + rest_b), part_b * (part_a + rest_a), unit)
+  shares_keep_order(
+    a.squared_length,
+    part_a,
+    (part_a + rest_a) * unit,
+    b.squared_length,
+    part_b,
+    (part_b + rest_b) * unit,
+  )
+}
+
+pub proof fn products_keep_order(a: Int, b: Int, c: Int, d: Int) {
+  require 0 <= a <= b, 0 <= c <= d
+  claim 0 <= a * c <= b * d
+}
+
+proof fn shares_keep_order(a: Int, part_a: Int, whole_a: Int, b: Int, part_b: Int, whole_b: Int) {
+  require 0 <= a <= b, part_a >= 0, whole_a > 0, whole_b > 0, part_a * whole_b <= part_b * whole_a
+  claim is_no_more(
+    Surd { square: a * part_a * part_a, divisor: whole_a * whole_a },
+    Surd { square: b * part_b * part_b, divisor: whole_b * whole_b },
+  )
+
+  less = part_a * whole_b
+  more = part_b * whole_a
+  squares_keep_order(less, more)
+  products_keep_order(a, b, less * less, more * more)
+}
+
+// Both parts of the fraction are multiplied by the square of `factor`.
+pub spec fn expanded(surd: Surd, factor: Int) -> Surd {
+  Surd { square: surd.square * (factor * factor), divisor: surd.divisor * (factor * factor) }
+}
+
+pub proof fn expanding_changes_nothing(surd: Surd, factor: Int, n: Int) {
+  require factor != 0
+  claim expanded(surd, factor).is_at_least(n) == surd.is_at_least(n)
+  claim expanded(surd, factor).is_at_most(n) == surd.is_at_most(n)
+
+  order_scales(n * n * surd.divisor, surd.square, factor * factor)
+}
+
+pub proof fn order_scales(a: Int, b: Int, factor: Int) {
+  require factor > 0
+  claim (a * factor <= b * factor) == (a <= b), (b * factor <= a * factor) == (b <= a)
+}
+
+proof fn distance_scales(segment: Segment, position: Int, side: Int, scale: Int) {
+  claim scaled(segment, scale).distance_to(position, side, 100_000 * scale)
+    == expanded(segment.distance_to(position, side, 100_000), scale)
+}
+
+// The true segment is between the two, so its distance is between theirs.
+pub proof fn distance_is_between(
+  least: Segment,
+  most: Segment,
+  truth: Segment,
+  scale: Int,
+  position: Int,
+  side: Int,
+  low: Int,
+  high: Int,
+) {
+  spec unit = 100_000 * scale
+  spec distance = truth.distance_to(position, side, unit)
+
+  require scale > 0, 0 <= position <= side, side > 0
+  require is_inside(scaled(least, scale), truth), is_inside(truth, scaled(most, scale))
+  require least.distance_to(position, side, 100_000).is_at_least(low)
+  require most.distance_to(position, side, 100_000).is_at_most(high)
+
+  claim distance.is_at_least(low), distance.is_at_most(high)
+
+  distance_scales(least, position, side, scale)
+  expanding_changes_nothing(least.distance_to(position, side, 100_000), scale, low)
+  distance_grows(scaled(least, scale), truth, position, position, side, unit)
+  limits_carry(scaled(least, scale).distance_to(position, side, unit), distance, low)
+
+  distance_scales(most, position, side, scale)
+  expanding_changes_nothing(most.distance_to(position, side, 100_000), scale, high)
+  distance_grows(truth, scaled(most, scale), position, position, side, unit)
+  limits_carry(distance, scaled(most, scale).distance_to(position, side, unit), high)
+}
+
 // The offset between two corners, after both have moved within the tolerance.
 pub spec fn shortest(offset: Spot, tolerance: Int) -> Spot {
   Spot {

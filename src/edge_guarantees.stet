@@ -1,0 +1,137 @@
+// What the user can rely on in the edge list, whatever the true outline is.
+//
+// As in src/guarantees.stet, `truth` is counted in units of 1/scale of a nanometer, for any scale
+// at all, and `matrix` is any perspective mapping that takes the sketch's corners to its corners.
+import ./edge_ideal { Surd, mapped_distance, segment_of, side_of }
+import ./edges { Edges, from_corners }
+import ./geometry { Edge, Length, Positive, Sketch }
+import ./guarantees { is_within_tolerance, true_outline_is_convex }
+import ./ideal { Matrix, Shape, shape_of }
+import ./outline { Outline }
+import ./proofs/along
+import ./proofs/corners
+import ./proofs/segments
+import ./ruler { Distance, Ruler }
+
+// One end of a grid line, and what the list says of it.
+pub spec data End { sketch: Sketch, edge: Edge, position: Length, listed: Distance }
+
+pub spec fn End.side(self) -> Positive { side_of(@sketch, @edge) }
+
+pub spec fn End.distance(self, matrix: Matrix, shape: Shape, scale: Int) -> Surd {
+  mapped_distance(matrix, @sketch, shape, scale, @edge, @position.units)
+}
+
+pub spec fn End.covers(self, distance: Surd) -> Bool {
+  distance.is_at_least(@listed.length.units - @listed.bound.units)
+    and distance.is_at_most(@listed.length.units + @listed.bound.units)
+}
+
+// If the true corners are within the tolerance, the true distance is within the bound.
+pub proof fn bound_holds_for_corners(
+  outline: Outline,
+  edges: Edges,
+  end: End,
+  truth: Shape,
+  scale: Int,
+  matrix: Matrix,
+) {
+  require from_corners(outline) == edges, 0 <= end.position <= end.side()
+  require edges.at(end.edge).distance(end.position, end.side()) == end.listed
+  require is_within_tolerance(truth, scale, outline), matrix.fits(end.sketch, truth)
+  claim end.covers(end.distance(matrix, truth, scale))
+
+  true_outline_is_convex(outline, truth, scale)
+  corners.ruler_covers_the_truth(
+    edges.at(end.edge),
+    shape_of(outline.corners),
+    outline.tolerance.units,
+    outline.winding,
+    end.edge,
+    truth,
+    scale,
+  )
+  bound_holds_between_the_limits(edges, end, truth, outline.winding, scale, matrix)
+}
+
+proof fn bound_holds_between_the_limits(
+  edges: Edges,
+  end: End,
+  truth: Shape,
+  winding: Int,
+  scale: Int,
+  matrix: Matrix,
+) {
+  spec least = edges.at(end.edge).least.segment()
+  spec most = edges.at(end.edge).most.segment()
+  spec segment = segment_of(truth, end.edge)
+
+  require 0 <= end.position <= end.side()
+  require edges.at(end.edge).distance(end.position, end.side()) == end.listed
+  require scale > 0, truth.winds(winding), matrix.fits(end.sketch, truth)
+  require segments.is_inside(segments.scaled(least, scale), segment)
+  require segments.is_inside(segment, segments.scaled(most, scale))
+
+  claim end.covers(end.distance(matrix, truth, scale))
+
+  End { sketch, edge, position, listed } = end
+  low = listed.length.units - listed.bound.units
+  high = listed.length.units + listed.bound.units
+  segments.distance_is_between(
+    least,
+    most,
+    segment,
+    scale,
+    position.units,
+    end.side().units,
+    low,
+    high,
+  )
+  along.any_fit_follows_the_segment(
+    matrix, sketch, truth, winding, scale, edge, position.units, low,
+  )
+  along.any_fit_follows_the_segment(
+    matrix, sketch, truth, winding, scale, edge, position.units, high,
+  )
+}
+
+// A distance is where the mapping through the measured corners puts it, to the nearest 0.1 mm. One
+// that's halfway between two tenths goes to the even one.
+pub proof fn distance_is_the_nearest_tenth(
+  outline: Outline,
+  edges: Edges,
+  end: End,
+  matrix: Matrix,
+) {
+  spec shape = shape_of(outline.corners)
+
+  require from_corners(outline) == edges, 0 <= end.position <= end.side()
+  require edges.at(end.edge).distance(end.position, end.side()) == end.listed
+  require matrix.fits(end.sketch, shape)
+
+  claim end.distance(matrix, shape, 1).rounds_to(end.listed.length.units)
+
+  End { sketch, edge, position, listed } = end
+  prove corners.is_ruler_for(edges.at(edge), shape, outline.tolerance.units, edge)
+  twice = 2 * listed.length.units
+  along.any_fit_follows_the_segment(
+    matrix,
+    sketch,
+    shape,
+    outline.winding,
+    1,
+    edge,
+    position.units,
+    twice - 1,
+  )
+  along.any_fit_follows_the_segment(
+    matrix,
+    sketch,
+    shape,
+    outline.winding,
+    1,
+    edge,
+    position.units,
+    twice + 1,
+  )
+}
