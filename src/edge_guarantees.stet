@@ -2,8 +2,8 @@
 //
 // As in src/guarantees.stet, `truth` is counted in units of 1/scale of a nanometer, for any scale
 // at all, and `matrix` is any perspective mapping that takes the sketch's corners to its corners.
-import ./edge_ideal { Surd, mapped_distance, segment_of, side_of }
-import ./edges { Edges, from_corners }
+import ./edge_ideal { Surd, mapped_distance, segment_of, side_of, tapes_of }
+import ./edges { Edges, from_corners, from_lengths }
 import ./geometry { Edge, Length, Positive, Sketch }
 import ./guarantees { is_within_tolerance, true_outline_is_convex }
 import ./ideal { Matrix, Shape, shape_of }
@@ -11,7 +11,9 @@ import ./outline { Outline }
 import ./proofs/along
 import ./proofs/corners
 import ./proofs/segments
-import ./ruler { Distance, Ruler }
+import ./proofs/tapes
+import ./ruler { Distance }
+import ./taped { TapedOutline }
 
 // One end of a grid line, and what the list says of it.
 pub spec data End { sketch: Sketch, edge: Edge, position: Length, listed: Distance }
@@ -52,6 +54,35 @@ pub proof fn bound_holds_for_corners(
     scale,
   )
   bound_holds_between_the_limits(edges, end, truth, outline.winding, scale, matrix)
+}
+
+// If a flat, convex outline has all six lengths within the tolerance, its distance is within the
+// bound.
+pub proof fn bound_holds_for_lengths(
+  outline: TapedOutline,
+  edges: Edges,
+  end: End,
+  truth: Shape,
+  winding: Int,
+  scale: Int,
+  matrix: Matrix,
+) {
+  require from_lengths(outline) == edges, 0 <= end.position <= end.side()
+  require edges.at(end.edge).distance(end.position, end.side()) == end.listed
+  require truth.winds(winding), tapes_of(outline.lengths).fit(truth, scale, outline.tolerance.units)
+  require matrix.fits(end.sketch, truth)
+  claim end.covers(end.distance(matrix, truth, scale))
+
+  tapes.ruler_covers_the_truth(
+    edges.at(end.edge),
+    tapes_of(outline.lengths),
+    outline.tolerance.units,
+    end.edge,
+    truth,
+    winding,
+    scale,
+  )
+  bound_holds_between_the_limits(edges, end, truth, winding, scale, matrix)
 }
 
 proof fn bound_holds_between_the_limits(

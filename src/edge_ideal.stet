@@ -106,6 +106,34 @@ pub spec fn Tapes.along(self, edge: Edge) -> Int {
   }
 }
 
+// Each of the shape's six lengths is within the tolerance of its tape, ends included. The shape is
+// in units of 1/scale of a nanometer.
+pub spec fn Tapes.fit(self, shape: Shape, scale: Int, tolerance: Int) -> Bool {
+  scale > 0
+    and is_taped_as(squared_distance(shape.top_left, shape.top_right), @top, scale, tolerance)
+    and is_taped_as(squared_distance(shape.top_right, shape.bottom_right), @right, scale, tolerance)
+    and is_taped_as(
+      squared_distance(shape.bottom_right, shape.bottom_left),
+      @bottom,
+      scale,
+      tolerance,
+    )
+    and is_taped_as(squared_distance(shape.bottom_left, shape.top_left), @left, scale, tolerance)
+    and is_taped_as(squared_distance(shape.bottom_left, shape.top_right), @rising, scale, tolerance)
+    and is_taped_as(
+      squared_distance(shape.top_left, shape.bottom_right),
+      @falling,
+      scale,
+      tolerance,
+    )
+}
+
+pub spec fn is_taped_as(squared_length: Int, tape: Int, scale: Int, tolerance: Int) -> Bool {
+  opaque
+  length = Surd { square: squared_length, divisor: scale * scale }
+  length.is_at_least(tape - tolerance) and length.is_at_most(tape + tolerance)
+}
+
 // A corner's two sides, `a` and `b`, and the diagonal across them.
 pub spec data Trio { a: Int, b: Int, c: Int }
 

@@ -10,6 +10,7 @@ import ./outline { Outline }
 import ./proofs/areas
 import ./proofs/corners
 import ./proofs/segments
+import ./proofs/tapes
 import ./roots { floor_sqrt, is_floor_sqrt }
 import ./ruler { Ruler, Span }
 import ./taped { TapedOutline, triangle_at }
@@ -151,6 +152,9 @@ fn lengthened(gap: Integer, tolerance: Tolerance) -> Integer {
 pub fn from_lengths(outline: TapedOutline) -> Edges {
   claim never panics except ["deep recursion"]
   claim terminates
+  claim every edge: Edge {
+    tapes.is_ruler_for(result.at(edge), tapes_of(outline.lengths), outline.tolerance.units, edge)
+  }
 
   Edges {
     top: taped_ruler(outline, :top),
@@ -163,6 +167,8 @@ pub fn from_lengths(outline: TapedOutline) -> Edges {
 // No length is adjusted to agree with the others. The edge has its own, and the two triangles that
 // weigh its corners have the other five.
 fn taped_ruler(outline: TapedOutline, edge: Edge) -> Ruler {
+  claim tapes.is_ruler_for(result, tapes_of(outline.lengths), outline.tolerance.units, edge)
+
   tolerance = outline.tolerance
   length = outline.lengths.along(edge)
   start = triangle_at(outline.lengths, edge.start.opposite)

@@ -137,7 +137,7 @@ proof fn right_angle_adds_area(x: Int, y: Int, z: Int) {
   prove heron(y + z, y, z) - heron(x, y, z) == square_of(x - y - z)
 }
 
-pub proof fn most_is_most(limits: Limits, point: Trio) {
+proof fn most_is_most(limits: Limits, point: Trio) {
   require limits.has(point)
   claim heron(point.a, point.b, point.c) <= limits.most()
 
@@ -165,4 +165,115 @@ pub proof fn most_is_most(limits: Limits, point: Trio) {
     heron_by_cosines(point.a, point.b, point.c)
     heron_by_cosines(high.a, max(limits.low.b, high.c + high.a), high.c)
   }
+}
+
+// As one square grows, Heron's formula follows a parabola that opens downward.
+proof fn least_is_at_an_end(low: Int, middle: Int, high: Int, y: Int, z: Int) {
+  require low <= middle <= high
+  claim heron(middle, y, z) >= min(heron(low, y, z), heron(high, y, z))
+  claim heron(z, middle, y) >= min(heron(z, low, y), heron(z, high, y))
+  claim heron(y, z, middle) >= min(heron(y, z, low), heron(y, z, high))
+
+  heron_by_cosines(y, z, low)
+  heron_by_cosines(y, z, middle)
+  heron_by_cosines(y, z, high)
+  if middle <= y + z {
+    squares_keep_order(y + z - middle, y + z - low)
+  } else {
+    squares_keep_order(middle - y - z, high - y - z)
+  }
+}
+
+proof fn least_with_is_least(limits: Limits, point: Trio, x: Int) {
+  require limits.has(point)
+  claim limits.least_with(x) <= heron(x, point.b, point.c)
+
+  least_is_at_an_end(limits.low.b, point.b, limits.high.b, point.c, x)
+  least_is_at_an_end(limits.low.c, point.c, limits.high.c, x, limits.low.b)
+  least_is_at_an_end(limits.low.c, point.c, limits.high.c, x, limits.high.b)
+}
+
+proof fn least_is_least(limits: Limits, point: Trio) {
+  require limits.has(point)
+  claim limits.least() <= heron(point.a, point.b, point.c)
+
+  least_is_at_an_end(limits.low.a, point.a, limits.high.a, point.b, point.c)
+  least_with_is_least(limits, point, limits.low.a)
+  least_with_is_least(limits, point, limits.high.a)
+}
+
+spec fn times(trio: Trio, factor: Int) -> Trio {
+  Trio { a: trio.a * factor, b: trio.b * factor, c: trio.c * factor }
+}
+
+pub spec fn Limits.times(self, factor: Int) -> Limits {
+  Limits { low: times(@low, factor), high: times(@high, factor) }
+}
+
+proof fn heron_scales(x: Int, y: Int, z: Int, factor: Int) {
+  claim heron(x * factor, y * factor, z * factor) == heron(x, y, z) * (factor * factor)
+}
+
+proof fn min_scales(a: Int, b: Int, factor: Int) {
+  require factor > 0
+  claim min(a * factor, b * factor) == min(a, b) * factor
+  claim max(a * factor, b * factor) == max(a, b) * factor
+}
+
+proof fn least_with_scales(limits: Limits, x: Int, factor: Int) {
+  require factor > 0
+  claim limits.times(factor).least_with(x * factor) == limits.least_with(x) * (factor * factor)
+
+  Limits { low, high } = limits
+  heron_scales(x, low.b, low.c, factor)
+  heron_scales(x, low.b, high.c, factor)
+  heron_scales(x, high.b, low.c, factor)
+  heron_scales(x, high.b, high.c, factor)
+  min_scales(heron(x, low.b, low.c), heron(x, low.b, high.c), factor * factor)
+  min_scales(heron(x, high.b, low.c), heron(x, high.b, high.c), factor * factor)
+  min_scales(
+    min(heron(x, low.b, low.c), heron(x, low.b, high.c)),
+    min(heron(x, high.b, low.c), heron(x, high.b, high.c)),
+    factor * factor,
+  )
+}
+
+proof fn best_scales(low: Int, high: Int, a: Int, b: Int, factor: Int) {
+  require factor > 0
+  claim max(low * factor, min(high * factor, a * factor + b * factor))
+    == max(low, min(high, a + b)) * factor
+
+  min_scales(high, a + b, factor)
+  min_scales(low, min(high, a + b), factor)
+}
+
+proof fn most_scales(limits: Limits, factor: Int) {
+  require factor > 0
+  claim limits.times(factor).most() == limits.most() * (factor * factor)
+
+  Limits { low, high } = limits
+  best_scales(low.a, high.a, high.b, high.c, factor)
+  best_scales(low.b, high.b, high.c, high.a, factor)
+  best_scales(low.c, high.c, high.a, high.b, factor)
+  heron_scales(
+    max(low.a, min(high.a, high.b + high.c)),
+    max(low.b, min(high.b, high.c + high.a)),
+    max(low.c, min(high.c, high.a + high.b)),
+    factor,
+  )
+}
+
+// `point` has the squares of a true triangle's lengths, which are `factor` times too large.
+pub proof fn area_is_between(limits: Limits, point: Trio, factor: Int) {
+  require factor > 0, limits.times(factor).has(point)
+  claim limits.least() * (factor * factor)
+    <= heron(point.a, point.b, point.c)
+    <= limits.most() * (factor * factor)
+
+  least_is_least(limits.times(factor), point)
+  most_is_most(limits.times(factor), point)
+  least_with_scales(limits, limits.low.a, factor)
+  least_with_scales(limits, limits.high.a, factor)
+  min_scales(limits.least_with(limits.low.a), limits.least_with(limits.high.a), factor * factor)
+  most_scales(limits, factor)
 }
