@@ -4,14 +4,16 @@
 // at all, and `matrix` is any perspective mapping that takes the sketch's corners to its corners.
 import ./edge_ideal { Surd, mapped_distance, segment_of, side_of, tapes_of }
 import ./edges { Edges, from_corners, from_lengths }
-import ./geometry { Edge, Length, Positive, Sketch }
+import ./geometry { Edge, Length, Lengths, Positive, Sketch, Tolerance }
 import ./guarantees { is_within_tolerance, true_outline_is_convex }
 import ./ideal { Matrix, Shape, shape_of }
 import ./outline { Outline }
+import ./proofs/agreement
 import ./proofs/along
 import ./proofs/corners
 import ./proofs/segments
 import ./proofs/tapes
+import ./proofs/tension
 import ./ruler { Distance }
 import ./taped { TapedOutline }
 
@@ -165,4 +167,24 @@ pub proof fn distance_is_the_nearest_tenth(
     position.units,
     twice + 1,
   )
+}
+
+// `TapedOutline.new` claims that lengths are said to disagree just when their triangles are firm
+// and stable but they fail `agree`. This shows that no flat, convex outline fits any that are.
+pub proof fn lengths_that_fit_never_disagree(
+  lengths: Lengths,
+  tolerance: Tolerance,
+  truth: Shape,
+  winding: Int,
+  scale: Int,
+) {
+  spec taped = tapes_of(lengths)
+
+  require taped.are_firm(tolerance.units),
+    truth.winds(winding),
+    taped.fit(truth, scale, tolerance.units)
+
+  claim agreement.agree(taped, tolerance.units)
+
+  tension.fitted_lengths_agree(taped, tolerance.units, truth, winding, scale)
 }
