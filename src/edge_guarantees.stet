@@ -14,7 +14,7 @@ import ./proofs/corners
 import ./proofs/segments
 import ./proofs/tapes
 import ./proofs/tension
-import ./ruler { Distance }
+import ./ruler { Distance, Ruler }
 import ./taped { TapedOutline }
 
 // One end of a grid line, and what the list says of it.
@@ -187,4 +187,79 @@ pub proof fn lengths_that_fit_never_disagree(
   claim agreement.agree(taped, tolerance.units)
 
   tension.fitted_lengths_agree(taped, tolerance.units, truth, winding, scale)
+}
+
+// Corners and exact lengths for one outline give the same distances, whatever their tolerances.
+pub proof fn corners_and_lengths_give_the_same_distance(
+  cornered: Outline,
+  taped: TapedOutline,
+  edge: Edge,
+  position: Length,
+  side: Positive,
+  by_corners: Distance,
+  by_lengths: Distance,
+) {
+  require tapes_of(taped.lengths).fit(shape_of(cornered.corners), 1, 0), 0 <= position <= side
+  require from_corners(cornered).at(edge).distance(position, side) == by_corners
+  require from_lengths(taped).at(edge).distance(position, side) == by_lengths
+  claim by_corners.length == by_lengths.length
+
+  shape = shape_of(cornered.corners)
+  ruler = from_lengths(taped).at(edge)
+  prove corners.is_ruler_for(from_corners(cornered).at(edge), shape, cornered.tolerance.units, edge)
+  tapes.exact_lengths_give_the_segment(
+    ruler,
+    tapes_of(taped.lengths),
+    taped.tolerance.units,
+    edge,
+    shape,
+    cornered.winding,
+  )
+  (a, b) = (segment_of(shape, edge), ruler.measured.segment())
+  (first, second) = (by_corners.length.units, by_lengths.length.units)
+  segments.listed_distance_grows(a, b, position.units, position.units, side.units, first, second)
+  segments.listed_distance_grows(b, a, position.units, position.units, side.units, second, first)
+}
+
+// Along an edge, the distances never decrease.
+pub proof fn distances_never_decrease(
+  ruler: Ruler,
+  side: Positive,
+  from: Length,
+  to: Length,
+  near: Distance,
+  far: Distance,
+) {
+  require 0 <= from <= to <= side,
+    ruler.distance(from, side) == near,
+    ruler.distance(to, side) == far
+  claim near.length <= far.length
+
+  segment = ruler.measured.segment()
+  segments.listed_distance_grows(
+    segment, segment, from.units, to.units, side.units, near.length.units, far.length.units,
+  )
+}
+
+// They run from 0 to the edge's taped length, rounded. For corners, `distance_is_the_nearest_tenth`
+// says as much.
+pub proof fn distances_span_the_taped_edge(
+  outline: TapedOutline,
+  edge: Edge,
+  side: Positive,
+  first: Distance,
+  last: Distance,
+) {
+  spec length = tapes_of(outline.lengths).along(edge)
+
+  require from_lengths(outline).at(edge).distance(0, side) == first
+  require from_lengths(outline).at(edge).distance(side, side) == last
+
+  claim first.length == 0
+  claim Surd { square: length * length, divisor: 100_000 * 100_000 }.rounds_to(last.length.units)
+
+  ruler = from_lengths(outline).at(edge)
+  prove tapes.is_ruler_for(ruler, tapes_of(outline.lengths), outline.tolerance.units, edge)
+  segments.first_distance_is_zero(ruler.measured.segment(), side.units, first.length.units)
+  segments.last_distance_is_the_length(ruler.measured.segment(), side.units, last.length.units)
 }

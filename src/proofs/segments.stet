@@ -117,6 +117,67 @@ proof fn shares_keep_order(a: Int, part_a: Int, whole_a: Int, b: Int, part_b: In
   products_keep_order(a, b, less * less, more * more)
 }
 
+pub proof fn listed_distance_grows(
+  a: Segment,
+  b: Segment,
+  from: Int,
+  to: Int,
+  side: Int,
+  n: Int,
+  m: Int,
+) {
+  require is_inside(a, b), 0 <= from <= to <= side, side > 0
+  require a.distance_to(from, side, 100_000).rounds_to(n),
+    b.distance_to(to, side, 100_000).rounds_to(m)
+  claim n <= m
+
+  distance_grows(a, b, from, to, side, 100_000)
+  rounding_keeps_order(a.distance_to(from, side, 100_000), b.distance_to(to, side, 100_000), n, m)
+}
+
+proof fn rounding_keeps_order(a: Surd, b: Surd, n: Int, m: Int) {
+  require is_no_more(a, b), a.rounds_to(n), b.rounds_to(m)
+  claim n <= m
+
+  prove is_no_more(a.doubled(), b.doubled())
+
+  if n > m {
+    limits_can_widen(a.doubled(), 2 * m + 1, 2 * n - 1)
+    limits_carry(a.doubled(), b.doubled(), 2 * m + 1)
+    limits_are_in_order(a.doubled(), 2 * n - 1, 2 * m + 1)
+  }
+}
+
+proof fn limits_are_in_order(surd: Surd, low: Int, high: Int) {
+  require surd.divisor > 0, surd.is_at_least(low), surd.is_at_most(high)
+  claim low <= high
+
+  order_scales(low * low, high * high, surd.divisor)
+}
+
+pub proof fn first_distance_is_zero(segment: Segment, side: Int, n: Int) {
+  require segment.is_sound(), side > 0, segment.distance_to(0, side, 100_000).rounds_to(n)
+  claim n == 0
+
+  prove segment.distance_to(0, side, 100_000).square == 0
+  prove segment.distance_to(0, side, 100_000).divisor > 0
+
+  limits_are_in_order(segment.distance_to(0, side, 100_000).doubled(), 2 * n - 1, 0)
+}
+
+pub proof fn last_distance_is_the_length(segment: Segment, side: Int, n: Int) {
+  spec length = Surd { square: segment.squared_length, divisor: 100_000 * 100_000 }
+
+  require segment.is_sound(), side > 0, segment.distance_to(side, side, 100_000).rounds_to(n)
+
+  claim length.rounds_to(n)
+
+  factor = segment.end_weight * side
+  prove segment.distance_to(side, side, 100_000).doubled() == expanded(length.doubled(), factor)
+  expanding_changes_nothing(length.doubled(), factor, 2 * n - 1)
+  expanding_changes_nothing(length.doubled(), factor, 2 * n + 1)
+}
+
 // Both parts of the fraction are multiplied by the square of `factor`.
 pub spec fn expanded(surd: Surd, factor: Int) -> Surd {
   Surd { square: surd.square * (factor * factor), divisor: surd.divisor * (factor * factor) }

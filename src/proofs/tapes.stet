@@ -167,3 +167,51 @@ pub proof fn ruler_covers_the_truth(
     factor,
   )
 }
+
+proof fn exact_lengths_give_the_turn(tapes: Tapes, shape: Shape, corner: Corner) {
+  require tapes.are_firm(0), tapes.fit(shape, 1, 0)
+  claim tapes.trio(corner).heron() == 4 * square_of(shape.turn(corner))
+
+  (squares, trio) = (squares_at(shape, corner), tapes.trio(corner))
+  corner_is_taped(tapes, 0, shape, 1, corner)
+  square_is_between(squares.a, trio.a, 1, 0)
+  square_is_between(squares.b, trio.b, 1, 0)
+  square_is_between(squares.c, trio.c, 1, 0)
+}
+
+proof fn whole_root_is_exact(root: Int, start: Int, end: Int) {
+  require start > 0, end > 0, is_floor_sqrt(root, (4 * square_of(start)) * (4 * square_of(end)))
+  claim root * start == end * (4 * square_of(start))
+
+  exact = 4 * start * end
+  prove (4 * square_of(start)) * (4 * square_of(end)) == exact * exact
+  roots_keep_order(root, exact)
+  if root < exact { squares_keep_order(root + 1, exact) }
+  prove root == exact
+}
+
+pub proof fn exact_lengths_give_the_segment(
+  ruler: Ruler,
+  tapes: Tapes,
+  tolerance: Int,
+  edge: Edge,
+  shape: Shape,
+  winding: Int,
+) {
+  spec measured = ruler.measured.segment()
+  spec segment = segment_of(shape, edge)
+
+  require tapes.are_firm(0), is_ruler_for(ruler, tapes, tolerance, edge)
+  require shape.winds(winding), tapes.fit(shape, 1, 0)
+
+  claim is_inside(measured, segment), is_inside(segment, measured)
+
+  prove segment.has_weights()
+  prove square_of(segment.start_weight) == square_of(shape.turn(edge.start.opposite))
+  prove square_of(segment.end_weight) == square_of(shape.turn(edge.end.opposite))
+  edge_is_taped(tapes, 0, shape, 1, edge)
+  square_is_between(segment.squared_length, tapes.along(edge), 1, 0)
+  exact_lengths_give_the_turn(tapes, shape, edge.start.opposite)
+  exact_lengths_give_the_turn(tapes, shape, edge.end.opposite)
+  whole_root_is_exact(measured.end_weight, segment.start_weight, segment.end_weight)
+}
