@@ -76,6 +76,8 @@ fn weight_limits(outline: Outline, edge: Edge) -> (Span, Span) {
   var lightest = span_of(outline.corners, edge), heaviest = lightest
   for at, extreme in outline.extremes {
     invariant lightest.segment().has_weights(), heaviest.segment().has_weights()
+
+    // Every extreme so far is between the two.
     invariant every index in 0..at {
       corners.leans_between(
         lightest.segment(),

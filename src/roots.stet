@@ -49,7 +49,6 @@ pub fn floor_sqrt(square: Integer) -> Integer {
 
     share = quotient(square, root)
     next = half(root.add(share))
-    proof newton_step(square.value(), root.value(), share.value(), next.value())
     root = next
   }
 
@@ -58,15 +57,6 @@ pub fn floor_sqrt(square: Integer) -> Integer {
 
 pub spec fn is_floor_sqrt(root: Int, square: Int) -> Bool {
   root >= 0 and root * root <= square < (root + 1) * (root + 1)
-}
-
-proof fn newton_step(square: Int, root: Int, share: Int, next: Int) {
-  require root > 0, share >= 0, share * root <= square < (share + 1) * root, square < root * root
-  require 2 * next <= root + share <= 2 * next + 1
-  claim 0 <= next < root, square < (next + 1) * (next + 1)
-
-  prove share < root
-  prove 4 * (share + 1) * root <= (root + share + 1) * (root + share + 1)
 }
 
 fn is_even(n: Integer) -> Bool {

@@ -1,4 +1,5 @@
-// The rule for whether six lengths agree, which src/hinge.stet follows.
+// The rule for whether six lengths agree. src/hinge.stet follows it and explains its terms, and
+// tension.stet shows that the lengths of any flat, convex outline meet it.
 import /src/edge_ideal { Tapes, heron }
 
 pub spec fn stretch(tapes: Tapes, change: Int) -> Tapes {

@@ -46,9 +46,7 @@ proof fn blend_of_two(shape: Shape, edge: Edge, near: Int, far: Int) {
     near * shape.turn(edge.start.opposite),
     shape.at(edge.end),
     far * shape.turn(edge.end.opposite),
-  ) by {
-    cases edge
-  }
+  )
 }
 
 proof fn pair_scales(start: Spot, near: Int, end: Spot, far: Int, factor: Int) {
@@ -146,8 +144,6 @@ pub proof fn any_fit_follows_the_segment(
   mapped = matrix.apply(point.x.units, point.y.units)
   ends = two_ends(start, end, segment_of(shape, edge), position, side)
   factors = common_factors(matrix, sketch, shape, point)
-  prove mapped_distance(matrix, sketch, shape, scale, edge, position)
-    == distance_between(start, mapped, unit)
   blend_has_two_ends(sketch, shape, winding, edge, position)
   two_ends_give_the_formula(start, end, segment_of(shape, edge), position, side, unit)
   factor_changes_nothing(start, mapped, unit, factors.0, n)

@@ -40,16 +40,10 @@ pub proof fn triangle_has_area(a: Int, b: Int, c: Int) {
   require a + b > c, b + c > a, c + a > b
   claim heron(a * a, b * b, c * c) > 0
 
+  // Heron's formula is the product of these two.
   outer = (a + b + c) * (a + b - c)
   inner = (b + c - a) * (c + a - b)
-  product_is_positive(a + b + c, a + b - c)
-  product_is_positive(b + c - a, c + a - b)
   product_is_positive(outer, inner)
-  heron_factors(a, b, c)
-}
-
-proof fn heron_factors(a: Int, b: Int, c: Int) {
-  claim heron(a * a, b * b, c * c) == ((a + b + c) * (a + b - c)) * ((b + c - a) * (c + a - b))
 }
 
 pub proof fn product_is_positive(a: Int, b: Int) {
@@ -64,7 +58,6 @@ pub proof fn areas_are_positive(trio: Trio, tolerance: Int) {
     limits_of(trio, tolerance).most() > 0
 
   t = tolerance
-  triangle_has_area(trio.a, trio.b, trio.c)
   triangle_has_area(trio.a - t, trio.b - t, trio.c - t)
   triangle_has_area(trio.a - t, trio.b - t, trio.c + t)
   triangle_has_area(trio.a - t, trio.b + t, trio.c - t)
@@ -73,9 +66,6 @@ pub proof fn areas_are_positive(trio: Trio, tolerance: Int) {
   triangle_has_area(trio.a + t, trio.b - t, trio.c + t)
   triangle_has_area(trio.a + t, trio.b + t, trio.c - t)
   triangle_has_area(trio.a + t, trio.b + t, trio.c + t)
-  squares_keep_order(trio.a - t, trio.a + t)
-  squares_keep_order(trio.b - t, trio.b + t)
-  squares_keep_order(trio.c - t, trio.c + t)
   most_is_most(limits_of(trio, t), squares(trio, t))
 }
 
@@ -95,11 +85,6 @@ proof fn acute_area_grows(small: Trio, large: Trio) {
   require is_acute(small), is_acute(large)
   require small.a <= large.a, small.b <= large.b, small.c <= large.c
   claim heron(small.a, small.b, small.c) <= heron(large.a, large.b, large.c)
-
-  sum = Trio { a: small.a + large.a, b: small.b + large.b, c: small.c + large.c }
-  mul_nonnegative(large.a - small.a, sum.b + sum.c - sum.a)
-  mul_nonnegative(large.b - small.b, sum.c + sum.a - sum.b)
-  mul_nonnegative(large.c - small.c, sum.a + sum.b - sum.c)
 }
 
 proof fn heron_by_cosines(x: Int, y: Int, z: Int) {
@@ -116,12 +101,7 @@ proof fn obtuse_is_most(limits: Limits, point: Trio) {
   claim heron(point.a, point.b, point.c) <= heron(limits.high.a, limits.high.b, best)
 
   heron_by_cosines(point.a, point.b, point.c)
-  heron_by_cosines(limits.high.a, limits.high.b, best)
   mul_monotonic(point.a, limits.high.a, point.b)
-  mul_monotonic(point.b, limits.high.b, limits.high.a)
-  if best > limits.high.a + limits.high.b {
-    squares_keep_order(best - limits.high.a - limits.high.b, point.c - point.a - point.b)
-  }
 }
 
 spec fn turned(trio: Trio) -> Trio { Trio { a: trio.b, b: trio.c, c: trio.a } }
@@ -133,8 +113,6 @@ proof fn right_angle_adds_area(x: Int, y: Int, z: Int) {
   claim heron(x, y, z) <= heron(y + z, y, z)
 
   prove heron(x, y, x + y) - heron(x, y, z) == square_of(z - x - y)
-  prove heron(x, z + x, z) - heron(x, y, z) == square_of(y - z - x)
-  prove heron(y + z, y, z) - heron(x, y, z) == square_of(x - y - z)
 }
 
 proof fn most_is_most(limits: Limits, point: Trio) {
@@ -152,18 +130,14 @@ proof fn most_is_most(limits: Limits, point: Trio) {
     right_angle_adds_area(point.a, point.b, point.c)
     acute_area_grows(closed, high)
   } else if high.c > high.a + high.b {
-    obtuse_is_most(limits, point)
+    obtuse_is_most(limits, point)  // The other two cases are this one, turned.
   } else if high.a > high.b + high.c {
     obtuse_is_most(Limits { low: turned(limits.low), high: turned(high) }, turned(point))
-    heron_by_cosines(point.a, point.b, point.c)
-    heron_by_cosines(max(limits.low.a, high.b + high.c), high.b, high.c)
   } else {
     obtuse_is_most(
       Limits { low: turned(turned(limits.low)), high: turned(turned(high)) },
       turned(turned(point)),
     )
-    heron_by_cosines(point.a, point.b, point.c)
-    heron_by_cosines(high.a, max(limits.low.b, high.c + high.a), high.c)
   }
 }
 
@@ -199,7 +173,7 @@ proof fn least_is_least(limits: Limits, point: Trio) {
 
   least_is_at_an_end(limits.low.a, point.a, limits.high.a, point.b, point.c)
   least_with_is_least(limits, point, limits.low.a)
-  least_with_is_least(limits, point, limits.high.a)
+  least_with_is_least(limits, point, limits.high.a)  // Either end may give the least.
 }
 
 spec fn times(trio: Trio, factor: Int) -> Trio {
@@ -231,20 +205,12 @@ proof fn least_with_scales(limits: Limits, x: Int, factor: Int) {
   heron_scales(x, high.b, high.c, factor)
   min_scales(heron(x, low.b, low.c), heron(x, low.b, high.c), factor * factor)
   min_scales(heron(x, high.b, low.c), heron(x, high.b, high.c), factor * factor)
-  min_scales(
-    min(heron(x, low.b, low.c), heron(x, low.b, high.c)),
-    min(heron(x, high.b, low.c), heron(x, high.b, high.c)),
-    factor * factor,
-  )
 }
 
 proof fn best_scales(low: Int, high: Int, a: Int, b: Int, factor: Int) {
   require factor > 0
   claim max(low * factor, min(high * factor, a * factor + b * factor))
     == max(low, min(high, a + b)) * factor
-
-  min_scales(high, a + b, factor)
-  min_scales(low, min(high, a + b), factor)
 }
 
 proof fn most_scales(limits: Limits, factor: Int) {

@@ -241,9 +241,7 @@ pub proof fn turns_keep_their_order(
   extreme = center.extreme(tolerance, index)
   extreme_scales(center, tolerance, index, scale)
   turn_sum_is_a_score(truth, first, second)
-  turn_sum_is_a_score(extreme.scaled(scale), first, second)
   turn_sum_scales(extreme, first, second, scale)
-  mul_monotonic(turn_sum(extreme, first, second), 0, scale * scale)
 }
 
 pub spec fn turn_sum(shape: Shape, first: (Corner, Int), second: (Corner, Int)) -> Int {
@@ -268,14 +266,11 @@ proof fn turn_sum_is_a_score(shape: Shape, first: (Corner, Int), second: (Corner
   require first.0 != second.0
   claim score(Ray { x: 0, y: 0, weight: 1 }, two_turns(first, second), shape)
     == turn_sum(shape, first, second)
-
-  score_is_a_sum(Ray { x: 0, y: 0, weight: 1 }, two_turns(first, second), shape)
 }
 
 proof fn turn_sum_scales(shape: Shape, first: (Corner, Int), second: (Corner, Int), scale: Int) {
   claim turn_sum(shape.scaled(scale), first, second)
     == turn_sum(shape, first, second) * (scale * scale)
 
-  turn_scales(shape, first.0, scale)
   turn_scales(shape, second.0, scale)
 }

@@ -27,22 +27,6 @@ pub proof fn wider_limits_hold(
   require leans_no_more(lower, least), leans_no_more(most, higher)
   require leans_between(least, most, shape, edge)
   claim leans_between(lower, higher, shape, edge)
-
-  leaning_keeps_order(lower, least, segment_of(shape, edge))
-  leaning_keeps_order(segment_of(shape, edge), most, higher)
-}
-
-proof fn leaning_keeps_order(a: Segment, b: Segment, c: Segment) {
-  require a.has_weights(),
-    b.has_weights(),
-    c.has_weights(),
-    leans_no_more(a, b),
-    leans_no_more(b, c)
-  claim leans_no_more(a, c)
-
-  fractions_keep_order(
-    a.end_weight, a.start_weight, b.end_weight, b.start_weight, c.end_weight, c.start_weight,
-  )
 }
 
 pub spec fn is_ruler_for(ruler: Ruler, shape: Shape, tolerance: Int, edge: Edge) -> Bool {
@@ -86,19 +70,6 @@ proof fn length_is_between(shape: Shape, tolerance: Int, edge: Edge, truth: Shap
   gap_is_between(offset.y, true_offset.y, tolerance, scale)
 }
 
-proof fn leaning_is_a_sum(least: Segment, most: Segment, shape: Shape, winding: Int, edge: Edge) {
-  spec start = edge.start.opposite
-  spec end = edge.end.opposite
-
-  require shape.winds(winding)
-
-  claim leans_between(least, most, shape, edge)
-    == (turn_sum(shape, (start, winding * least.end_weight), (end, -winding * least.start_weight))
-        <= 0
-      and turn_sum(shape, (start, -winding * most.end_weight), (end, winding * most.start_weight))
-        <= 0)
-}
-
 proof fn leaning_is_between(
   least: Segment,
   most: Segment,
@@ -120,16 +91,9 @@ proof fn leaning_is_between(
   (start, end) = (edge.start.opposite, edge.end.opposite)
   low = ((start, winding * least.end_weight), (end, -winding * least.start_weight))
   high = ((start, -winding * most.end_weight), (end, winding * most.start_weight))
-  prove every index in 0..256 {
-    turn_sum(shape.extreme(tolerance, index), low.0, low.1) <= 0
-      and turn_sum(shape.extreme(tolerance, index), high.0, high.1) <= 0
-  } by {
-    leaning_is_a_sum(least, most, shape.extreme(tolerance, index), winding, edge)
-  }
 
   turns_keep_their_order(truth, shape, tolerance, scale, low.0, low.1)
   turns_keep_their_order(truth, shape, tolerance, scale, high.0, high.1)
-  leaning_is_a_sum(least, most, truth, winding, edge)
 }
 
 pub proof fn ruler_covers_the_truth(

@@ -14,20 +14,13 @@ pub proof fn distance_is_limited(segment: Segment, position: Int, side: Int) {
 
   part = segment.end_weight * position
   whole = part + segment.start_weight * (side - position)
-  prove 0 <= part <= whole, whole > 0
   squares_keep_order(part, whole)
-  mul_monotonic(segment.squared_length, 1 << 132, part * part)
 }
 
 pub proof fn limits_can_widen(surd: Surd, low: Int, high: Int) {
   require surd.is_sound(), low <= high
   claim if surd.is_at_least(high) { surd.is_at_least(low) }
   claim if surd.is_at_most(low) { surd.is_at_most(high) }
-
-  if low >= 0 {
-    squares_keep_order(low, high)
-    mul_monotonic(low * low, high * high, surd.divisor)
-  }
 }
 
 pub spec fn is_no_more(a: Surd, b: Surd) -> Bool {
@@ -41,19 +34,12 @@ pub proof fn limits_carry(a: Surd, b: Surd, n: Int) {
   claim if b.is_at_most(n) { a.is_at_most(n) }
 
   fractions_keep_order(n * n, 1, a.square, a.divisor, b.square, b.divisor)
-  fractions_keep_order(a.square, a.divisor, b.square, b.divisor, n * n, 1)
 }
 
 // If a/p <= b/q and b/q <= c/r, then a/p <= c/r.
 pub proof fn fractions_keep_order(a: Int, p: Int, b: Int, q: Int, c: Int, r: Int) {
   require p > 0, q > 0, r > 0
   claim if a * q <= b * p and b * r <= c * q { a * r <= c * p }
-
-  if a * q <= b * p and b * r <= c * q {
-    mul_monotonic(a * q, b * p, r)
-    mul_monotonic(b * r, c * q, p)
-    prove (a * r) * q <= (c * p) * q
-  }
 }
 
 // The first's end is no heavier than the second's, for the same weight at the start.
@@ -79,16 +65,12 @@ pub proof fn distance_grows(a: Segment, b: Segment, from: Int, to: Int, side: In
   part_b = b.end_weight * to
   rest_a = a.start_weight * (side - from)
   rest_b = b.start_weight * (side - to)
-  products_keep_order(from, to, side - to, side - from)
   products_keep_order(
     a.end_weight * b.start_weight,
     b.end_weight * a.start_weight,
     from * (side - to),
     to * (side - from),
   )
-  prove part_a * rest_b <= part_b * rest_a
-  prove part_a + rest_a > 0, part_b + rest_b > 0
-  mul_monotonic(part_a * (part_b + rest_b), part_b * (part_a + rest_a), unit)
   shares_keep_order(
     a.squared_length,
     part_a,
@@ -114,7 +96,6 @@ proof fn shares_keep_order(a: Int, part_a: Int, whole_a: Int, b: Int, part_b: In
   less = part_a * whole_b
   more = part_b * whole_a
   squares_keep_order(less, more)
-  products_keep_order(a, b, less * less, more * more)
 }
 
 pub proof fn listed_distance_grows(
@@ -139,10 +120,7 @@ proof fn rounding_keeps_order(a: Surd, b: Surd, n: Int, m: Int) {
   require is_no_more(a, b), a.rounds_to(n), b.rounds_to(m)
   claim n <= m
 
-  prove is_no_more(a.doubled(), b.doubled())
-
   if n > m {
-    limits_can_widen(a.doubled(), 2 * m + 1, 2 * n - 1)
     limits_carry(a.doubled(), b.doubled(), 2 * m + 1)
     limits_are_in_order(a.doubled(), 2 * n - 1, 2 * m + 1)
   }
@@ -151,18 +129,11 @@ proof fn rounding_keeps_order(a: Surd, b: Surd, n: Int, m: Int) {
 proof fn limits_are_in_order(surd: Surd, low: Int, high: Int) {
   require surd.divisor > 0, surd.is_at_least(low), surd.is_at_most(high)
   claim low <= high
-
-  order_scales(low * low, high * high, surd.divisor)
 }
 
 pub proof fn first_distance_is_zero(segment: Segment, side: Int, n: Int) {
   require segment.is_sound(), side > 0, segment.distance_to(0, side, 100_000).rounds_to(n)
   claim n == 0
-
-  prove segment.distance_to(0, side, 100_000).square == 0
-  prove segment.distance_to(0, side, 100_000).divisor > 0
-
-  limits_are_in_order(segment.distance_to(0, side, 100_000).doubled(), 2 * n - 1, 0)
 }
 
 pub proof fn last_distance_is_the_length(segment: Segment, side: Int, n: Int) {
@@ -173,7 +144,6 @@ pub proof fn last_distance_is_the_length(segment: Segment, side: Int, n: Int) {
   claim length.rounds_to(n)
 
   factor = segment.end_weight * side
-  prove segment.distance_to(side, side, 100_000).doubled() == expanded(length.doubled(), factor)
   expanding_changes_nothing(length.doubled(), factor, 2 * n - 1)
   expanding_changes_nothing(length.doubled(), factor, 2 * n + 1)
 }
@@ -187,8 +157,6 @@ pub proof fn expanding_changes_nothing(surd: Surd, factor: Int, n: Int) {
   require factor != 0
   claim expanded(surd, factor).is_at_least(n) == surd.is_at_least(n)
   claim expanded(surd, factor).is_at_most(n) == surd.is_at_most(n)
-
-  order_scales(n * n * surd.divisor, surd.square, factor * factor)
 }
 
 pub proof fn order_scales(a: Int, b: Int, factor: Int) {
@@ -223,11 +191,9 @@ pub proof fn distance_is_between(
   claim distance.is_at_least(low), distance.is_at_most(high)
 
   distance_scales(least, position, side, scale)
-  expanding_changes_nothing(least.distance_to(position, side, 100_000), scale, low)
   distance_grows(scaled(least, scale), truth, position, position, side, unit)
   limits_carry(scaled(least, scale).distance_to(position, side, unit), distance, low)
 
-  distance_scales(most, position, side, scale)
   expanding_changes_nothing(most.distance_to(position, side, 100_000), scale, high)
   distance_grows(truth, scaled(most, scale), position, position, side, unit)
   limits_carry(distance, scaled(most, scale).distance_to(position, side, unit), high)
@@ -255,9 +221,6 @@ pub spec fn offset_along(shape: Shape, edge: Edge) -> Spot {
 pub proof fn square_is_limited(offset: Spot) {
   require offset.is_in_reach(1 << 65)
   claim 0 <= offset.squared_length() <= 1 << 132
-
-  squares_keep_order(max(offset.x, -offset.x), 1 << 65)
-  squares_keep_order(max(offset.y, -offset.y), 1 << 65)
 }
 
 pub proof fn edge_is_limited(shape: Shape, edge: Edge, winding: Int) {

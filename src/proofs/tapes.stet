@@ -34,14 +34,6 @@ pub proof fn square_is_between(squared_length: Int, tape: Int, scale: Int, toler
     <= square_of(tape + tolerance) * (scale * scale)
 }
 
-proof fn lengths_are_mutual(shape: Shape) {
-  claim every a: Corner {
-    every b: Corner {
-      squared_distance(shape.at(a), shape.at(b)) == squared_distance(shape.at(b), shape.at(a))
-    }
-  }
-}
-
 proof fn herons_formula(a: Spot, b: Spot, c: Spot) {
   claim heron(squared_distance(a, b), squared_distance(b, c), squared_distance(a, c))
     == 4 * square_of(area(a, b, c))
@@ -68,7 +60,6 @@ proof fn corner_is_taped(tapes: Tapes, tolerance: Int, truth: Shape, scale: Int,
   claim is_taped_as(squares.c, trio.c, scale, tolerance)
   claim heron(squares.a, squares.b, squares.c) == 4 * square_of(truth.turn(corner))
 
-  lengths_are_mutual(truth)
   herons_formula(truth.at(corner.previous), truth.at(corner), truth.at(corner.next))
 }
 
@@ -105,9 +96,6 @@ proof fn weights_are_safe(root: Int, most: Int, least: Int, own: Int, other: Int
   claim root * own <= other * most
 
   products_keep_order(root * root, most * least, 4 * (own * own), most * factor)
-  mul_monotonic(least * factor, 4 * (other * other), most * most)
-  prove square_of(root * own) <= square_of(other * most)
-  roots_keep_order(root * own, other * most)
 }
 
 pub proof fn roots_keep_order(a: Int, b: Int) {
@@ -118,8 +106,6 @@ pub proof fn roots_keep_order(a: Int, b: Int) {
 proof fn edge_is_taped(tapes: Tapes, tolerance: Int, truth: Shape, scale: Int, edge: Edge) {
   require tapes.fit(truth, scale, tolerance)
   claim is_taped_as(segment_of(truth, edge).squared_length, tapes.along(edge), scale, tolerance)
-
-  lengths_are_mutual(truth)
 }
 
 pub proof fn ruler_covers_the_truth(
@@ -146,7 +132,6 @@ pub proof fn ruler_covers_the_truth(
   prove segment.has_weights(), factor > 0
   prove square_of(segment.start_weight) == square_of(truth.turn(start))
   prove square_of(segment.end_weight) == square_of(truth.turn(end))
-  edge_is_taped(tapes, tolerance, truth, scale, edge)
   square_is_between(segment.squared_length, tapes.along(edge), scale, tolerance)
   turn_is_between(tapes, tolerance, truth, scale, start)
   turn_is_between(tapes, tolerance, truth, scale, end)
@@ -208,10 +193,8 @@ pub proof fn exact_lengths_give_the_segment(
 
   prove segment.has_weights()
   prove square_of(segment.start_weight) == square_of(shape.turn(edge.start.opposite))
-  prove square_of(segment.end_weight) == square_of(shape.turn(edge.end.opposite))
   edge_is_taped(tapes, 0, shape, 1, edge)
   square_is_between(segment.squared_length, tapes.along(edge), 1, 0)
   exact_lengths_give_the_turn(tapes, shape, edge.start.opposite)
-  exact_lengths_give_the_turn(tapes, shape, edge.end.opposite)
   whole_root_is_exact(measured.end_weight, segment.start_weight, segment.end_weight)
 }

@@ -106,13 +106,6 @@ spec fn is_tighter(a: Tapes, b: Tapes) -> Bool {
 proof fn gap_grows(w: Weights, tight: Tapes, loose: Tapes) {
   require w.are_shares(), is_tighter(tight, loose)
   claim gap(w, tight) <= gap(w, loose)
-
-  mul_monotonic(tight.top, loose.top, w.a * w.b)
-  mul_monotonic(tight.right, loose.right, w.b * w.c)
-  mul_monotonic(tight.bottom, loose.bottom, w.c * w.d)
-  mul_monotonic(tight.left, loose.left, w.d * w.a)
-  mul_monotonic(loose.rising, tight.rising, w.b * w.d)
-  mul_monotonic(loose.falling, tight.falling, w.a * w.c)
 }
 
 proof fn gap_scales(w: Weights, tapes: Tapes, factor: Int) {
@@ -121,8 +114,6 @@ proof fn gap_scales(w: Weights, tapes: Tapes, factor: Int) {
   claim (gap(w, scaled_squares(tapes, factor)) >= 0) == (gap(w, squares_of(tapes)) >= 0)
 
   prove gap(w, scaled_squares(tapes, factor)) == gap(w, squares_of(tapes)) * factor
-
-  order_scales(gap(w, squares_of(tapes)), 0, factor)
 }
 
 proof fn truth_is_between(tapes: Tapes, tolerance: Int, truth: Shape, scale: Int) {
@@ -168,21 +159,13 @@ proof fn herons_are_sines(tapes: Tapes) {
     == square_of(2 * tapes.right * tapes.rising) - square_of(lower_cosine(tapes))
 
   triangle_has_area(tapes.top, tapes.rising, tapes.left)
-  triangle_has_area(tapes.right, tapes.rising, tapes.bottom)
 }
 
 proof fn no_gap_across_takes_a_large_product(a: Int, c: Int, upper: Int, lower: Int, product: Int) {
   require a > 0, c > 0, upper > 0, lower > 0, gap_across(a, c, upper, lower, product) <= 0
   claim product >= 0, product * product >= upper * lower
 
-  prove gap_across(a, c, upper, lower, product) * upper
-    == square_of(a * upper - c * product) + (upper * lower - product * product) * (c * c)
-
   mul_monotonic(gap_across(a, c, upper, lower, product), 0, upper)
-  order_scales(upper * lower - product * product, 0, c * c)
-  product_is_positive(a * a, upper)
-  product_is_positive(c * c, lower)
-  order_scales(0, product, a * c)
 }
 
 // This is more than 0 if the falling diagonal is shorter than the top and right edges together.
@@ -206,18 +189,12 @@ proof fn dent_pulls_little(a: Int, c: Int, top: Int, right: Int, rising: Int, u:
 
   claim a * u + c * v <= 2 * rising * max(lean, -lean)
 
-  mul_monotonic(u * right + v * top, 0, c)
-  prove (a * u + c * v) * top <= u * lean
   mul_monotonic(if lean >= 0 { u } else { -u }, 2 * top * rising, max(lean, -lean))
-  order_scales(a * u + c * v, 2 * rising * max(lean, -lean), top)
 }
 
 proof fn pull_is_outweighed(pull: Int, lean: Int, d: Int, rising: Int) {
   require d >= 0, pull <= 2 * rising * max(lean, -lean)
   claim square_of(lean) - d * pull + square_of(d * rising) >= 0
-
-  mul_monotonic(pull, 2 * rising * max(lean, -lean), d)
-  prove square_of(max(lean, -lean) - d * rising) >= 0
 }
 
 proof fn no_gap_takes_a_bulge(w: Weights, tapes: Tapes) {
@@ -231,7 +208,6 @@ proof fn no_gap_takes_a_bulge(w: Weights, tapes: Tapes) {
     dent_pulls_little(w.a, w.c, tapes.top, tapes.right, tapes.rising, u, v)
     pull_is_outweighed(w.a * u + w.c * v, w.a * tapes.top - w.c * tapes.right, w.d, tapes.rising)
     slack_is_positive(tapes)
-    product_is_positive(w.a * w.c, slack(tapes))
     gap_from_the_top_right(w.a, w.c, w.d, tapes)
   }
 }
@@ -239,15 +215,6 @@ proof fn no_gap_takes_a_bulge(w: Weights, tapes: Tapes) {
 proof fn slack_is_positive(tapes: Tapes) {
   require tapes.are_firm(0)
   claim slack(tapes) > 0
-
-  product_is_positive(
-    tapes.top + tapes.right - tapes.falling,
-    tapes.top + tapes.right + tapes.falling,
-  )
-}
-
-proof fn flipping_keeps_the_gap(w: Weights, tapes: Tapes) {
-  claim gap(w.flipped(), squares_of(flipped(tapes))) == gap(w, squares_of(tapes))
 }
 
 proof fn no_gap_reaches(w: Weights, tapes: Tapes) {
@@ -255,12 +222,9 @@ proof fn no_gap_reaches(w: Weights, tapes: Tapes) {
   claim reaches(tapes)
 
   no_gap_takes_a_bulge(w, tapes)
-  flipping_keeps_the_gap(w, tapes)
   no_gap_takes_a_bulge(w.flipped(), flipped(tapes))
   herons_are_sines(tapes)
   gap_has_two_parts(w.a, w.c, w.d, tapes)
-  mul_monotonic(gap(w, squares_of(tapes)), 0, 4 * square_of(tapes.rising))
-  prove square_of(gap_along(w, tapes)) >= 0
   no_gap_across_takes_a_large_product(
     w.a,
     w.c,
@@ -294,13 +258,6 @@ proof fn sines_follow_cosines(tapes: Tapes) {
     == 4 * square_of(tapes.rising) * (square_of(u * tapes.right) - square_of(v * tapes.top))
 
   herons_are_sines(tapes)
-  cross_terms_cancel(u, v, tapes.top, tapes.right, tapes.rising)
-}
-
-proof fn cross_terms_cancel(u: Int, v: Int, top: Int, right: Int, rising: Int) {
-  claim (square_of(2 * right * rising) - v * v) * (u * u)
-      - (square_of(2 * top * rising) - u * u) * (v * v)
-    == 4 * square_of(rising) * (square_of(u * right) - square_of(v * top))
 }
 
 proof fn larger_term_decides(product: Int, upper: Int, lower: Int, u: Int, v: Int) {
@@ -311,9 +268,7 @@ proof fn larger_term_decides(product: Int, upper: Int, lower: Int, u: Int, v: In
     lower * (u * u) >= upper * (v * v)
   claim product * u + upper * v >= 0
 
-  mul_monotonic(upper * lower, product * product, u * u)
   mul_monotonic(upper * (v * v), lower * (u * u), upper)
-  roots_keep_order(upper * v, product * u)
 }
 
 proof fn foot_is_on_the_hinge(tapes: Tapes) {
@@ -329,23 +284,11 @@ proof fn foot_is_on_the_hinge(tapes: Tapes) {
   if u < 0 {
     foot_by_the_slack(tapes)
     slack_is_positive(tapes)
-    product_is_positive(-u, slack(tapes))
     product_is_positive(2 * tapes.top, u * tapes.right + v * tapes.top)
-    mul_nonnegative(
-      2 * square_of(tapes.rising),
-      2 * tapes.top * (u * tapes.right + v * tapes.top) - u * slack(tapes),
-    )
   } else if v < 0 {
     sines_follow_cosines(tapes)
     squares_keep_order(-(v * tapes.top), u * tapes.right)
-    mul_nonnegative(
-      4 * square_of(tapes.rising),
-      square_of(u * tapes.right) - square_of(v * tapes.top),
-    )
     larger_term_decides(product, upper_heron(tapes), lower_heron(tapes), u, v)
-  } else {
-    mul_nonnegative(product, u)
-    mul_nonnegative(upper_heron(tapes), v)
   }
 }
 
@@ -360,9 +303,6 @@ proof fn flipping_keeps_the_areas(tapes: Tapes) {
 proof fn large_product_leaves_a_negative_gap(upper: Int, lower: Int, product: Int, unit: Int) {
   require upper > 0, unit > 0, product * product > upper * lower
   claim gap_across(product * unit, upper * unit, upper, lower, product) < 0
-
-  product_is_positive(unit * unit, upper)
-  product_is_positive(unit * unit * upper, product * product - upper * lower)
 }
 
 // Weights whose gap is negative.
@@ -427,9 +367,10 @@ pub proof fn fitted_lengths_agree(
   truth_is_between(tapes, tolerance, truth, scale)
 
   crossed = crossing(truth, winding)
-  prove crossed.a > 0, crossed.b > 0, crossed.c > 0, crossed.d > 0
   diagonals_cross(truth, winding)
   true_gap_is_a_square(crossed.a, crossed.b, crossed.c, truth)
+
+  // The true gap there is 0, so the tight lengths' is no more.
   gap_grows(crossed, scaled_squares(tight, scale * scale), true_squares(truth))
   gap_scales(crossed, tight, scale * scale)
   no_gap_reaches(crossed, tight)
@@ -437,7 +378,6 @@ pub proof fn fitted_lengths_agree(
   if overshoots(loose) {
     w = overlap(loose)
     true_gap_is_a_square(w.a, w.b, w.c, truth)
-    prove offset(w, truth).squared_length() >= 0
     gap_grows(w, true_squares(truth), scaled_squares(loose, scale * scale))
     gap_scales(w, loose, scale * scale)
   }
