@@ -2,7 +2,8 @@
 
 Tells you where to chalk each crossing of a sketch's grid on a wall area that isn't a rectangle, and
 how far off each mark can be. It uses the homography, or perspective mapping, that takes the sketch's
-four corners to the four that you measured.
+four corners to the four that you measured. With only a tape and a chalk line, give it
+[six lengths](#with-a-tape-alone) instead, and it tells you where to mark the edges.
 
 Build it with `stet build`, which writes tmp/main. Then:
 
@@ -43,23 +44,79 @@ prints:
 It exits with 1 if the outline is refused, 2 for a wrong option, and 3 if the output couldn't be written.
 If a pipe's reader stops early, as `head` does, it ends quietly with 141.
 
+## With a tape alone
+Tape the four edges and both diagonals. `--rising` runs from the bottom left to the top right, and
+`--falling` is the other.
+
+    tmp/main --sketch 400x300 --spacing 150 --tolerance 3 \
+      --top 4082 --right 3023 --bottom 3985 --left 2950 --rising 5144 --falling 4890
+
+prints the edge list:
+
+    All lengths are in millimeters. Each true distance is within its bound of the one listed.
+
+    column  sketch x  along top  bound  along bottom  bound
+         0         0        0.0    0.0           0.0    0.0
+         1       150     1508.8    4.7        1473.4    4.5
+         2       300     3043.8    5.2        2971.8    5.0
+         3       400     4082.0    3.0        3985.0    3.0
+
+    row  sketch y  down left  bound  down right  bound
+      0         0        0.0    0.0         0.0    0.0
+      1       150     1491.9    4.2      1529.2    4.3
+      2       300     2950.0    3.0      3023.0    3.0
+
+    The largest bound is 5.2 mm.
+
+Mark each column along the top and bottom edges, from their left corners, and each row down the left and
+right edges, from their top corners. Then snap a line between each pair of marks.
+
+- Each length has to be above 0, and `--tolerance` is how far off each may be.
+- Give all six lengths or all four corners, and not some of each.
+- Corners print this list too, in place of the marks, if you add `--edges`. With lengths it changes nothing.
+- `bound` is along the true edge, from its true corner. It takes the outline to be flat and convex.
+- **Tape a long wall's short sides twice.** The diagonals hardly depend on them, so the check that the
+  lengths agree can miss a misread one, and the bounds don't cover that. On a wall of 20 by 2 m, at a
+  tolerance of 5 mm, a side that's read as 2100 is accepted.
+
+### When the lengths don't quite agree
+Five lengths fix a flat outline, so six seldom agree exactly. None of them is adjusted or preferred.
+Each edge keeps its own measured length, and the other five decide how it's divided: they make the
+triangles at the two corners across from it, and the mapping only needs the ratio of those two areas.
+So the top edge is divided by the triangles at the bottom corners, as they were measured, and likewise
+for the other three. Every edge runs from 0 to just what your tape said, rounded.
+
 ## Refused outlines
-An outline gets an explanation and no marks if it crosses itself, caves inward or is unstable. It's
+Corners get an explanation and no marks or list if they cross, cave inward or are unstable. They're
 unstable if a corner's angle is within about 1° of 180° or 0° (a sine under 1/60), or if a corner and
 its two neighbors enclose less than 2% of the area. The same checks apply to the 256 extremes: the
 outlines that have each of the eight coordinates at one end of its tolerance.
+
+Lengths get an explanation and no list if they fail one of these, in this order:
+1. Each corner's two sides make a triangle with the diagonal across them. Its two shorter lengths together
+   have to exceed the longest by more than three times the tolerance.
+2. Those triangles, as measured, have to meet the limits above on a corner's angle and share of the area.
+   The whole area is a corner's triangle plus the opposite corner's.
+3. Some flat, convex outline has to have all six lengths within the tolerance, ends included. Otherwise
+   they "disagree": one was misread, or the wall isn't flat, or the outline caves inward or crosses itself.
 
 ## How the bound is found
 As one coordinate of one corner changes, a mark slides one way along a straight line. So the worst
 case is always one of the 256 extremes. The program maps each crossing through all of them, in exact
 integers, and rounds the largest distance up. That takes about a second for 10,000 marks.
 
+A distance in the edge list depends on the edge's length and on the ratio of two triangles' areas. The
+program finds limits for each within the tolerance, and the bound reaches the distances at both limits.
+That's cautious, since the length and the areas may not be able to reach their limits together. It takes
+about a second for 80,000 lines.
+
 ## What's proved and what's tested
 The proofs run from the options, once they've been read as numbers, to the bytes that are printed and
-the exit code. The main statements are on `main` and `run` in src/main.stet, and in
-src/guarantees.stet. src/listing.stet spells out the table.
+the exit code. The main statements are on `main` and the `run` functions in src/main.stet, and in
+src/guarantees.stet and src/edge_guarantees.stet. src/listing.stet spells out the table, and
+src/edge_listing.stet the edge list.
 
-Proved:
+Proved, for corners and the table of marks:
 - **The bound holds.** If the true corners are within the tolerance, the true mark is within the bound,
   rounding included. The proof covers true corners at any fraction of a millimeter, however fine, and
   any matrix that takes the sketch's corners to them.
@@ -73,21 +130,46 @@ Proved:
   was printed, for the very sketch, spacing, corners and tolerance that were read. It has the crossings
   in order, each with its row, column, exact sketch position, mark and bound, and then the largest
   bound. The grid's lines are at each multiple of the spacing and on the far edge.
-- **It doesn't stop partway.** Checking the outline and working out each mark always finish, and nothing
-  after reading the options panics or quits early. It exits with 3 or 141 exactly when a write of the
-  table or the help fails.
+
+Proved, for the edge list. A true outline here is any flat, convex one whose corners are at fractions of
+a millimeter, however fine:
+- **The bound holds.** If the true corners, or the true outline's six lengths, are within the tolerance,
+  each true distance is within its bound, rounding included.
+- **The distances from corners are right.** Each is where the homography through the measured corners
+  puts it, to the nearest 0.1 mm, with ties to even. Exact lengths for the same outline give the same ones.
+- **Along an edge, the distances never decrease,** and they run from 0 to its measured length, rounded.
+- **Lengths that fit are never said to disagree.** Lengths that fail check 1 or 2 get a message, no list
+  and exit code 1. Those that pass both get a list if a true outline fits them. Corners are refused just
+  as they are for the table.
+- **Every line is printed once.** Exit code 0 means that the whole list was printed, for the very sketch,
+  spacing, measurements and tolerance that were read. It has the table's grid lines in order, each with
+  its two distances and their bounds, and then the largest bound.
+
+Proved for both:
+- **Anything but four corners alone or six lengths alone exits with 2.**
+- **It doesn't stop partway.** Checking the outline and working out each mark or distance always finish,
+  and nothing after reading the options panics or quits early. It exits with 3 or 141 exactly when a
+  write of the table, the list or the help fails.
 
 The last of those doesn't cover running out of memory, or of stack in the big-number library, which
 recurses to split very long numbers. It takes the system's writes not to panic or hang.
 
 Only tested:
-- Reading the options: which text becomes which number, and what's refused with exit code 2.
-- Which explanation is given, and its wording.
+- That lengths which no flat, convex outline fits never get a list. The check is exact, and src/hinge.stet
+  says why. But the outline that fits may have irrational corners, which the proofs can't speak of.
+- For the same reason, lengths that only an outline with irrational corners fits, as many do at a
+  tolerance of 0.
+- How small the edge list's bounds are, and that at a tolerance of 0 they're 0.0 for an exact distance
+  and otherwise 0.1.
+- Reading the options: which text becomes which number, and what else is refused with exit code 2.
+- Which explanation is given, which corner it names, and its wording.
 - What the help says, and that all of it is printed.
-- That the columns line up, apart from a bound of 1000 mm or more. The proof allows any padding.
-- That laying out and printing the table comes to an end.
+- That the columns line up, apart from a bound of 1000 mm or more in the table, or after the edge list's
+  first 1,000 columns or rows. The proof allows any padding.
+- That laying out and printing the table or the list comes to an end.
 - That a closed pipe gives 141, and other lost output gives 3 and a message.
 
 The tests also run the whole command on drawn jobs, with up to six decimal places in each number. They
-check every line of the table, and compare its marks and bounds with a separate solution by Gaussian
-elimination.
+check every line of the table and the list, and compare the marks, distances and bounds with a separate
+solution by Gaussian elimination. For drawn lengths, a separate search builds an outline that fits
+whenever they're said to agree.
