@@ -87,10 +87,10 @@ So the top edge is divided by the triangles at the bottom corners, as they were 
 for the other three. Every edge runs from 0 to just what your tape said, rounded.
 
 ## Refused outlines
-Corners get an explanation and no marks or list if they cross, cave inward or are unstable. They're
-unstable if a corner's angle is within about 1° of 180° or 0° (a sine under 1/60), or if a corner and
-its two neighbors enclose less than 2% of the area. The same checks apply to the 256 extremes: the
-outlines that have each of the eight coordinates at one end of its tolerance.
+Corners get an explanation and no marks or list if their outline crosses itself, caves inward or is
+unstable. It's unstable if a corner's angle is within about 1° of 180° or 0° (a sine under 1/60), or if a
+corner and its two neighbors enclose less than 2% of the area. The same checks apply to the 256 extremes:
+the outlines that have each of the eight coordinates at one end of its tolerance.
 
 Lengths get an explanation and no list if they fail one of these, in this order:
 1. Each corner's two sides make a triangle with the diagonal across them. Its two shorter lengths together
@@ -157,8 +157,8 @@ recurses to split very long numbers. It takes the system's writes not to panic o
 Only tested:
 - That lengths which no flat, convex outline fits never get a list. The check is exact, and src/hinge.stet
   says why. But the outline that fits may have irrational corners, which the proofs can't speak of.
-- For the same reason, lengths that only an outline with irrational corners fits, as many do at a
-  tolerance of 0.
+- For the same reason, that lengths are accepted and their bounds hold when only an outline with
+  irrational corners fits them, as can happen at a tolerance of 0.
 - How small the edge list's bounds are, and that at a tolerance of 0 they're 0.0 for an exact distance
   and otherwise 0.1.
 - Reading the options: which text becomes which number, and what else is refused with exit code 2.
