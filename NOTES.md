@@ -13,17 +13,20 @@ None.
 4. A sound outline isn't refused, whichever way my axes point.
 5. Every grid crossing is printed, once. The edge list has each of the same grid's lines, once.
 6. If my measurements are within the tolerance, each true distance is within its bound of the listed
-   one, rounding included.
+   one, rounding included. With `--from-bottom`, a row's true distance is from the true bottom corner.
 7. Six lengths that no flat, convex outline fits within the tolerance never get a list, and lengths that
    one fits are never said to disagree.
 8. Corners and exact lengths for one outline give the same distances.
-9. Along an edge the distances never decrease, and run from 0 to its measured length, rounded.
+9. Along an edge the distances never decrease as they're listed, and run from 0 to its measured length,
+   rounded.
+10. A row is at the same place on the wall whichever end I measure from, apart from rounding.
 
 ## Other rules
 - A number that needs more than six decimal places, or is beyond about 9.2e12 mm, is refused and never
   rounded.
 - The tolerance has no default, and may be 0. An option that's given twice is refused.
 - If corners or lengths are missing, the first that's missing is named. With neither, that's `--top-left`.
+  That, or a mix of the two, is reported before `--from-bottom` is refused for lack of `--edges`.
 - The sketch's size and the spacing are taken as exact.
 - Rows and columns count from 0. A mark or a distance that's halfway between two tenths goes to the even
   one.
@@ -32,5 +35,6 @@ None.
 - Lengths have to pass each check at all four corners before the next check is made. A refusal names the
   first corner that fails, in the order top-left, top-right, bottom-right, bottom-left.
 - A bound of 1000 mm or more may stick out to the right of its column, whose width is set before the
-  marks are worked out. In the edge list, that can only happen after the first 1,000 columns or rows.
+  marks are worked out. In the edge list, that can only happen after the first 1,000 columns or rows
+  that are listed.
 - A grid may have any number of crossings or lines. They're printed as they're worked out.
