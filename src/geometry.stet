@@ -57,13 +57,16 @@ pub table Corner | label: Str     | previous: Corner | next: Corner  | opposite:
   bottom_left    | "bottom-left"  | :bottom_right    | :top_left     | :top_right
 }
 
-// Distances along an edge are measured from its left or its top corner.
+// An edge starts at its left or its top corner.
 pub table Edge | start: Corner | end: Corner {
   top          | :top_left     | :top_right
   right        | :top_right    | :bottom_right
   bottom       | :bottom_left  | :bottom_right
   left         | :top_left     | :bottom_left
 }
+
+// The corner of an edge that distances along it are measured from.
+pub type Origin = start | end
 
 pub data Quad { top_left: Vertex, top_right: Vertex, bottom_right: Vertex, bottom_left: Vertex }
 

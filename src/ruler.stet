@@ -1,7 +1,7 @@
 // Works out how far along an edge a grid line ends, and how far off that can be.
 import big { Integer }
 import ./edge_ideal { Segment }
-import ./geometry { Length, Positive }
+import ./geometry { Length, Origin, Positive }
 import ./projection { Tenths, nanometers_per_tenth }
 import ./proofs/segments
 import ./roots { Root }
@@ -38,7 +38,34 @@ pub fn Ruler.new(measured: Span, least: Span, most: Span) -> Ruler {
 // The true distance is no more than `bound` from `length`.
 pub data Distance { length: Tenths, bound: Tenths }
 
-// For the line that's `position` along a side of the sketch.
+// For the line that's `position` along a side of the sketch. That counts from the side's start,
+// whichever the origin is.
+pub fn Ruler.distance_from(self, origin: Origin, position: Length, side: Positive) -> Distance {
+  require 0 <= position <= side
+  claim never panics except ["deep recursion"]
+  claim terminates
+
+  match origin {
+    :start => @distance(position, side)
+    :end => @reversed().distance(side - position, side)
+  }
+}
+
+// The same edge, from its other corner. The weights that put a line farthest from one corner put it
+// nearest to the other, so the limits trade weights, and keep their lengths.
+pub fn Ruler.reversed(self) -> Ruler {
+  Ruler {
+    measured: @measured.reversed(),
+    least: Span { ..@most.reversed(), squared_length: @least.squared_length },
+    most: Span { ..@least.reversed(), squared_length: @most.squared_length },
+  }
+}
+
+fn Span.reversed(self) -> Span {
+  Span { ..self, start_weight: @end_weight, end_weight: @start_weight }
+}
+
+// From the edge's start.
 pub fn Ruler.distance(self, position: Length, side: Positive) -> Distance {
   require 0 <= position <= side
   claim never panics except ["deep recursion"]
