@@ -1,18 +1,29 @@
 // The edge list byte for byte, for the claims to compare with, as src/listing.stet has the table.
-// It takes each distance from `Ruler.distance`, and calls none of the code that walks or prints the
-// grid. The widths only say how many spaces go before each cell.
+// It takes each distance from `Ruler.distance_from`, and calls none of the code that walks or
+// prints the grid. The widths only say how many spaces go before each cell.
 import ./edges { Edges }
-import ./geometry { Length, Positive, Sketch }
+import ./geometry { Length, Origin, Positive, Sketch }
 import ./listing { aligned, closing, line_count, position, position_text }
 import ./ruler { Distance, Ruler }
 
 // The lines that cross one side of the sketch, and the two edges that they run between.
-pub spec data Family { side: Positive, spacing: Positive, first: Ruler, second: Ruler }
+pub spec data Family {
+  side: Positive,
+  spacing: Positive,
+  first: Ruler,
+  second: Ruler,
+  origin: Origin,
+}
 
 pub spec fn Family.count(self) -> Int { line_count(@side, @spacing) }
 
+// The line at the origin is listed first.
+pub spec fn Family.line_at(self, step: Int) -> Int {
+  if @origin is :start { step } else { @count() - 1 - step }
+}
+
 pub spec fn Family.distance(self, ruler: Ruler, line: Int) -> Distance {
-  ruler.distance(Length.units(position(@side, @spacing, line)), @side)
+  ruler.distance_from(@origin, Length.units(position(@side, @spacing, line)), @side)
 }
 
 pub spec fn Family.cells(self, line: Int) -> [[u8]] {
@@ -29,10 +40,10 @@ pub spec fn Family.cells(self, line: Int) -> [[u8]] {
   ]
 }
 
-// The first `count` lines, in order.
+// The first `count` lines that are listed, in order.
 pub spec fn Family.text(self, widths: [Int], count: Int) -> [u8] {
   if count <= 0 { return [] }
-  @text(widths, count - 1) + aligned(@cells(count - 1), widths)
+  @text(widths, count - 1) + aligned(@cells(@line_at(count - 1)), widths)
 }
 
 pub spec fn Family.bound_at(self, line: Int) -> Int {
@@ -40,26 +51,47 @@ pub spec fn Family.bound_at(self, line: Int) -> Int {
   max(@distance(@first, line).bound.units, @distance(@second, line).bound.units)
 }
 
-// The largest bound among the first `count` lines, in tenths of a millimeter.
+// The largest bound among the first `count` lines that are listed, in tenths of a millimeter.
 pub spec fn Family.largest(self, count: Int) -> Int {
   if count <= 0 { return 0 }
-  max(@largest(count - 1), @bound_at(count - 1))
+  max(@largest(count - 1), @bound_at(@line_at(count - 1)))
 }
 
 pub spec fn whole_text(
   edges: Edges,
   sketch: Sketch,
   spacing: Positive,
+  from_bottom: Bool,
   column_widths: [Int],
   row_widths: [Int],
 ) -> [u8] {
-  columns = Family { side: sketch.width, spacing, first: edges.top, second: edges.bottom }
-  rows = Family { side: sketch.height, spacing, first: edges.left, second: edges.right }
+  columns = Family {
+    side: sketch.width,
+    spacing,
+    first: edges.top,
+    second: edges.bottom,
+    origin: :start,
+  }
+
+  rows = Family {
+    side: sketch.height,
+    spacing,
+    first: edges.left,
+    second: edges.right,
+    origin: if from_bottom { :end } else { :start },
+  }
+
+  row_headings = if from_bottom {
+    aligned(["row", "sketch y", "up left", "bound", "up right", "bound"], row_widths)
+  } else {
+    aligned(["row", "sketch y", "down left", "bound", "down right", "bound"], row_widths)
+  }
+
   "All lengths are in millimeters. Each true distance is within its bound of the one listed.\n\n"
     + aligned(["column", "sketch x", "along top", "bound", "along bottom", "bound"], column_widths)
     + columns.text(column_widths, columns.count())
     + "\n"
-    + aligned(["row", "sketch y", "down left", "bound", "down right", "bound"], row_widths)
+    + row_headings
     + rows.text(row_widths, rows.count())
     + closing(max(columns.largest(columns.count()), rows.largest(rows.count())))
 }

@@ -2,7 +2,7 @@
 import io
 import ./edge_listing { Family }
 import ./edges { Edges }
-import ./geometry { Corner, Positive, Sketch }
+import ./geometry { Corner, Origin, Positive, Sketch }
 import ./grid { Lines }
 import ./listing { aligned }
 import ./projection { Tenths }
@@ -11,9 +11,11 @@ import ./ruler { Ruler }
 import ./taped { Problem }
 
 // Prints the list a line at a time, so that a grid of any size fits in memory.
-pub fn print_edges(edges: Edges, sketch: Sketch, spacing: Positive) {
+pub fn print_edges(edges: Edges, sketch: Sketch, spacing: Positive, from_bottom: Bool) {
   claim never panics except ["deep recursion"]
-  claim if succeeds { io.printed() == whole_list(edges, sketch, spacing) }
+  claim if succeeds {
+    io.printed() == whole_list(edges, sketch, spacing, from_bottom)
+  }
 
   io.write_stdout(
     "All lengths are in millimeters. Each true distance is within its bound of the one listed.\n\n"
@@ -21,26 +23,33 @@ pub fn print_edges(edges: Edges, sketch: Sketch, spacing: Positive) {
 
   largest_across = print_section(columns(edges, sketch, spacing))
   io.write_stdout("\n")
-  largest_down = print_section(rows(edges, sketch, spacing))
+  largest_down = print_section(rows(edges, sketch, spacing, from_bottom))
   io.write_stdout(closing(max(largest_across, largest_down)))
 }
 
-pub spec fn whole_list(edges: Edges, sketch: Sketch, spacing: Positive) -> [u8] {
+pub spec fn whole_list(edges: Edges, sketch: Sketch, spacing: Positive, from_bottom: Bool) -> [u8] {
   edge_listing.whole_text(
     edges,
     sketch,
     spacing,
+    from_bottom,
     columns(edges, sketch, spacing).widths(),
-    rows(edges, sketch, spacing).widths(),
+    rows(edges, sketch, spacing, from_bottom).widths(),
   )
 }
 
 // The columns or the rows, and the two edges that they run between.
-data Section { headings: List<Text>, lines: Lines, first: Ruler, second: Ruler }
+data Section { headings: List<Text>, lines: Lines, first: Ruler, second: Ruler, origin: Origin }
   where headings.size == 6
 
 spec fn Section.family(self) -> Family {
-  Family { side: @lines.length, spacing: @lines.spacing, first: @first, second: @second }
+  Family {
+    side: @lines.length,
+    spacing: @lines.spacing,
+    first: @first,
+    second: @second,
+    origin: @origin,
+  }
 }
 
 fn columns(edges: Edges, sketch: Sketch, spacing: Positive) -> Section {
@@ -49,15 +58,21 @@ fn columns(edges: Edges, sketch: Sketch, spacing: Positive) -> Section {
     lines: Lines { length: sketch.width, spacing },
     first: edges.top,
     second: edges.bottom,
+    origin: :start,
   }
 }
 
-fn rows(edges: Edges, sketch: Sketch, spacing: Positive) -> Section {
+fn rows(edges: Edges, sketch: Sketch, spacing: Positive, from_bottom: Bool) -> Section {
   Section {
-    headings: ["row", "sketch y", "down left", "bound", "down right", "bound"],
+    headings: if from_bottom {
+      ["row", "sketch y", "up left", "bound", "up right", "bound"]
+    } else {
+      ["row", "sketch y", "down left", "bound", "down right", "bound"]
+    },
     lines: Lines { length: sketch.height, spacing },
     first: edges.left,
     second: edges.right,
+    origin: if from_bottom { :end } else { :start },
   }
 }
 
@@ -76,11 +91,11 @@ fn print_section(section: Section) -> Tenths {
   io.write_stdout(table_line(section.headings, widths))
 
   var largest_bound: Tenths = 0
-  for line in 0..=section.lines.last() {
-    invariant io.printed() == aligned(section.headings, widths) + family.text(widths, line)
-    invariant largest_bound.units == family.largest(line)
+  for step in 0..=section.lines.last() {
+    invariant io.printed() == aligned(section.headings, widths) + family.text(widths, step)
+    invariant largest_bound.units == family.largest(step)
 
-    entry = section.entry(line)
+    entry = section.entry(step)
     largest_bound = max(largest_bound, entry.bound)
     io.write_stdout(table_line(entry.cells, widths))
   }
@@ -90,14 +105,21 @@ fn print_section(section: Section) -> Tenths {
 
 data Entry { cells: List<Text>, bound: Tenths }
 
-fn Section.entry(self, line: Int) -> Entry {
-  proved require 0 <= line < @family().count()
+// For the line that's `step` lines from the origin, since they're listed in the order they're
+// marked.
+fn Section.entry(self, step: Int) -> Entry {
+  proved require 0 <= step < @family().count()
   claim never panics except ["deep recursion"]
-  claim result.cells == @family().cells(line), result.cells.size == 6
-  claim result.bound.units == @family().bound_at(line)
+  claim result.cells == @family().cells(@family().line_at(step)), result.cells.size == 6
+  claim result.bound.units == @family().bound_at(@family().line_at(step))
 
-  first = @first.distance(@lines.position(line), @lines.length)
-  second = @second.distance(@lines.position(line), @lines.length)
+  line = match @origin {
+    :start => step
+    :end => @lines.last() - step
+  }
+
+  first = @first.distance_from(@origin, @lines.position(line), @lines.length)
+  second = @second.distance_from(@origin, @lines.position(line), @lines.length)
   cells: List<Text> = [
     "{line}",
     sketch_text(line, @lines),
@@ -113,13 +135,14 @@ fn Section.entry(self, line: Int) -> Entry {
 // Looking at every line would hold up a very long list.
 const lines_previewed = 1000
 
-// The last line has the longest position and distances, but any line may have the longest bound.
+// The longest position and distances are in the first or last entry, but any may have the longest
+// bound.
 fn Section.widths(self) -> List<Int> {
   claim never panics except ["deep recursion"]
   claim result.size == 6
 
   var widths: List<Int> = @headings.map(heading => heading.size)
-  for line in 0..min(@lines.last(), lines_previewed) { widen(edit widths, @entry(line).cells) }
+  for step in 0..min(@lines.last(), lines_previewed) { widen(edit widths, @entry(step).cells) }
   widen(edit widths, @entry(@lines.last()).cells)
   widths
 }

@@ -31,6 +31,7 @@ data Options {
   left: Positive?,       // the length of the left edge
   rising: Positive?,     // the diagonal from bottom left to top right
   falling: Positive?,    // the diagonal from top left to bottom right
+  from_bottom: Bool,     // in the edge list, measure rows up from the bottom (corners need --edges)
 }
 
 Options is cli.Cli {
@@ -159,14 +160,17 @@ fn report_lost_output(e: io.Error) -> u8 {
 }
 
 fn run(options: Options) -> u8 {
+  spec lacks_edges = options.shape() is not none and options.from_bottom and not options.edges
+
   claim never panics except ["deep recursion"]
 
-  // Anything but four corners alone or six lengths alone is a wrong option.
-  claim (result == 2) == (options.shape() is none and options.tapes() is none)
+  // Anything but four corners alone or six lengths alone is a wrong option. So is --from-bottom
+  // with corners and no --edges, whatever their outline is.
+  claim (result == 2) == ((options.shape() is none and options.tapes() is none) or lacks_edges)
   claim if result == 2 { io.write_stdout never called }
 
   // Otherwise they're passed on just as they were given, to decide the output and the exit code.
-  claim if options.shape() is some(shape) {
+  claim if options.shape() is some(shape) and not lacks_edges {
     any run_with_corners(given, corners) returned code {
       given == options and shape_of(corners) == shape and result == code
     }
@@ -187,6 +191,8 @@ fn run(options: Options) -> u8 {
 
   measurements = options.measurements() catch e { return cli.report(e) }
   match measurements {
+    :corners(_) if options.from_bottom and not options.edges =>
+      cli.report(cli.invalid("mural", "with corners, --from-bottom needs --edges"))
     :corners(corners) => run_with_corners(options, corners)
     :lengths(lengths) => run_with_lengths(options, lengths)
   }
@@ -226,7 +232,8 @@ fn run_with_corners(options: Options, corners: Quad) -> u8 {
     any edges.from_corners(wall) returned rulers {
       wall.corners == corners
         and wall.tolerance == options.tolerance
-        and io.printed() == edge_report.whole_list(rulers, options.sketch, options.spacing)
+        and io.printed()
+          == edge_report.whole_list(rulers, options.sketch, options.spacing, options.from_bottom)
     }
   }
 
@@ -258,7 +265,8 @@ fn run_with_lengths(options: Options, lengths: Lengths) -> u8 {
     any edges.from_lengths(wall) returned rulers {
       wall.lengths == lengths
         and wall.tolerance == options.tolerance
-        and io.printed() == edge_report.whole_list(rulers, options.sketch, options.spacing)
+        and io.printed()
+          == edge_report.whole_list(rulers, options.sketch, options.spacing, options.from_bottom)
     }
   }
 
@@ -274,10 +282,11 @@ fn list_edges(options: Options, rulers: Edges) -> u8 {
   claim (result is 3 | 141) == (io.write_stdout failed _)
   claim result is 0 | 3 | 141
   claim if result == 0 {
-    io.printed() == edge_report.whole_list(rulers, options.sketch, options.spacing)
+    io.printed()
+      == edge_report.whole_list(rulers, options.sketch, options.spacing, options.from_bottom)
   }
 
-  edge_report.print_edges(rulers, options.sketch, options.spacing) catch e {
+  edge_report.print_edges(rulers, options.sketch, options.spacing, options.from_bottom) catch e {
     return report_lost_output(e)
   }
 

@@ -106,6 +106,8 @@ test "a bad outline gets an explanation and no marks" with scenarios {
   with_tool(() => {
     expect_refusal(mural(sizes, bad.corners), 1, bad.reason)
     expect mural("{sizes} --edges", bad.corners) == mural(sizes, bad.corners)
+    expect mural("{sizes} --edges --from-bottom", bad.corners) == mural(sizes, bad.corners)
+    expect_refusal(mural("{sizes} --from-bottom", bad.corners), 2, "--edges")
   })
 }
 
@@ -152,12 +154,14 @@ test "the help is printed whole, in place of the marks" with scenarios {
     help = run_command("--help")
     lines = help.stdout.lines()
     expect help.exit_code == 0 and help.stderr == ""
-    expect lines.size == 20
+    expect lines.size == 21
     expect lines[0] == "usage: mural [options]"
     expect lines[5] == "  --sketch WIDTHxHEIGHT  the sketch's size, such as 420x297 (required)"
     expect lines[12] == "  --edges                print the edge list for corners too"
     expect lines[18] == "  --falling MM           the diagonal from top left to bottom right"
-    expect lines[19] == "  -h, --help"
+    expect lines[19]
+      == "  --from-bottom          in the edge list, measure rows up from the bottom (corners need --edges)"
+    expect lines[20] == "  -h, --help"
     expect mural("{sizes} -h", trapezoid) == help
   })
 }
@@ -345,7 +349,11 @@ table BadLengths | lengths: Str                    | reason: Str {
 
 test "bad lengths get an explanation and no list" with scenarios {
   bad = each(BadLengths.all)
-  with_tool(() => expect_refusal(taped_mural(tape_sizes, bad.lengths), 1, bad.reason))
+  with_tool(() => {
+    run = taped_mural(tape_sizes, bad.lengths)
+    expect_refusal(run, 1, bad.reason)
+    expect taped_mural("{tape_sizes} --from-bottom", bad.lengths) == run
+  })
 }
 
 test "lengths that only just agree are accepted" with scenarios {
@@ -400,5 +408,121 @@ test "the largest and smallest numbers that can be read give an edge list" with 
 
     tiny = taped_mural("--sketch 1x1 --spacing 1 --tolerance 0", "4e-6 3e-6 4e-6 3e-6 5e-6 5e-6")
     expect tiny.stdout.lines()[4].words().list() == ["1", "1", "0.0", "0.1", "0.0", "0.1"]
+  })
+}
+
+test "--from-bottom lists the rows upward, with or without --edges" with scenarios {
+  expected = """
+    All lengths are in millimeters. Each true distance is within its bound of the one listed.
+
+    column  sketch x  along top  bound  along bottom  bound
+         0         0        0.0    0.0           0.0    0.0
+         1       100      550.0    0.0        1050.0    0.0
+         2       200     1100.0    0.0        2100.0    0.0
+         3       300     1650.0    0.0        3150.0    0.0
+         4       400     2200.0    0.0        4200.0    0.0
+
+    row  sketch y  up left  bound  up right  bound
+      3       300      0.0    0.0       0.0    0.0
+      2       200   1269.8    0.1    1269.8    0.1
+      1       100   2060.4    0.1    2060.4    0.1
+      0         0   2600.0    0.0    2600.0    0.0
+
+    The largest bound is 0.1 mm.
+
+    """
+  options = "--sketch 400x300 --spacing 100 --tolerance 0 --from-bottom" + each("", " --edges")
+  with_tool(() => {
+    run = taped_mural(options, "2200 2600 4200 2600 4000 4000")
+    expect run == CommandResult { stdout: expected }
+  })
+}
+
+test "from the bottom, the short cell comes first, and each side has its own length"
+    with scenarios {
+  expected = """
+    All lengths are in millimeters. Each true distance is within its bound of the one listed.
+
+    column  sketch x  along top  bound  along bottom  bound
+         0         0        0.0    0.0           0.0    0.0
+         1       120     1431.3    0.1        1714.5    0.1
+         2       240     2526.2    0.1        2969.9    0.1
+         3       360     3390.8    0.1        3928.8    0.1
+         4       400     3640.0    0.0        4200.0    0.0
+
+    row  sketch y  up left  bound  up right  bound
+      3       300      0.0    0.0       0.0    0.0
+      2       240    626.1    0.1     382.4    0.1
+      1       120   1750.0    0.0    1096.4    0.1
+      0         0   2730.0    0.0    1750.0    0.0
+
+    The largest bound is 0.1 mm.
+
+    """
+  with_tool(() => {
+    options = "--sketch 400x300 --spacing 120 --tolerance 0 --from-bottom"
+    run = taped_mural(options, "3640 1750 4200 2730 4550 4410")
+    expect run == CommandResult { stdout: expected }
+  })
+}
+
+test "corners with --edges list the rows upward too" with scenarios {
+  expected = """
+    All lengths are in millimeters. Each true distance is within its bound of the one listed.
+
+    column  sketch x  along top  bound  along bottom  bound
+         0         0        0.0    0.0           0.0    0.0
+         1       140     1009.8    0.1        1158.9    0.1
+         2       280     2184.1    0.1        2554.7    0.1
+         3       400     3354.1    0.1        4000.0    0.0
+
+    row  sketch y  up left  bound  up right  bound
+      3       300      0.0    0.0       0.0    0.0
+      2       280    199.2    0.1     251.3    0.1
+      1       140   1451.9    0.1    1781.9    0.1
+      0         0   2500.0    0.0    3000.0    0.0
+
+    The largest bound is 0.1 mm.
+
+    """
+  with_tool(() => {
+    options = "--sketch 400x300 --spacing 140 --tolerance 0 --edges --from-bottom"
+    run = mural(options, "700,2400 4000,3000 4000,0 0,0")
+    expect run == CommandResult { stdout: expected }
+  })
+}
+
+test "a row that's halfway between two tenths from the bottom goes to the even one" with scenarios {
+  expected = """
+    All lengths are in millimeters. Each true distance is within its bound of the one listed.
+
+    column  sketch x  along top  bound  along bottom  bound
+         0         0        0.0    0.0           0.0    0.0
+         1       150     1500.0    0.0        1500.0    0.0
+         2       300     3000.0    0.0        3000.0    0.0
+         3       400     4000.0    0.0        4000.0    0.0
+
+    row  sketch y  up left  bound  up right  bound
+      2       300      0.0    0.0       0.0    0.0
+      1       150   1500.0    0.1    1500.0    0.1
+      0         0   3000.1    0.0    3000.1    0.0
+
+    The largest bound is 0.1 mm.
+
+    """
+  with_tool(() => {
+    options = "--sketch 400x300 --spacing 150 --tolerance 0 --edges --from-bottom"
+    run = mural(options, "0,3000.1 4000,3000.1 4000,0 0,0")
+    expect run == CommandResult { stdout: expected }
+  })
+}
+
+test "--from-bottom with corners needs --edges, once the measurements are all there"
+    with scenarios {
+  options = "{tape_sizes} --from-bottom"
+  with_tool(() => {
+    expect_refusal(mural(options, skewed), 2, "--from-bottom needs --edges")
+    expect_refusal(run_command("{options} --top-left 0,0"), 2, "--top-right is needed")
+    expect_refusal(mural("{options} --top 4000", skewed), 2, "not both")
   })
 }
