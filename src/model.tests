@@ -191,14 +191,15 @@ test "each bound is the worst case, rounded up" (job: Job) with scenarios {
   }
 }
 
-// One distance in the edge list. Its edge starts at corner `from`, counted from the top left, and
+// One distance in the edge list. It's measured from corner `from`, counted from the top left, and
 // `u` and `v` are where the line meets that edge of the sketch.
 data Listed { from: Int, u: F64, v: F64, distance: F64, bound: F64 }
 
 // Runs the command, and expects each line once and in order, with nothing else in the list.
-fn Job.listed_distances(self, measurements: Str) -> List<Listed> {
+fn Job.listed_distances(self, measurements: Str, from_bottom: Bool) -> List<Listed> {
   spacing = nanometers(typed(@spacing.0, @spacing.1))
-  sections = @output(measurements).split_text("\n\n").map(section => Text(section))
+  flag = if from_bottom { " --from-bottom" } else { "" }
+  sections = @output(measurements + flag).split_text("\n\n").map(section => Text(section))
   expect sections.size == 4
 
   var listed = List<Listed>()
@@ -207,15 +208,21 @@ fn Job.listed_distances(self, measurements: Str) -> List<Listed> {
     lines = sections[1 + axis].lines()
     expect lines.size == 1 + grid_lines(side, spacing).size
 
+    is_upward = axis == 1 and from_bottom
+    positions = grid_lines(side, spacing)
     var previous = [0.0, 0.0]
-    for line, position in grid_lines(side, spacing) {
-      cells = lines[1 + line].words().list()
-      expect cells.size == 6 and lines[1 + line].size == lines[0].size
+    for step, text in lines[1..] {
+      line = if is_upward { positions.size - 1 - step } else { step }
+      position = positions[line]
+      cells = text.words().list()
+      expect cells.size == 6 and text.size == lines[0].size
       expect (cells[0], nanometers(cells[1])) == ("{line}", position)
 
       along = F64(position) / F64(side)
       ends = if axis == 0 {
         [(0, along, 0.0), (3, along, 1.0)]
+      } else if is_upward {
+        [(3, 0.0, along), (2, 1.0, along)]
       } else {
         [(0, 0.0, along), (1, 1.0, along)]
       }
@@ -268,7 +275,7 @@ fn at_the_limits(errors: [Percent]) -> List<Percent> { errors.map(error => error
 
 test "each distance from corners is the measured corners' distance, to the nearest tenth" (job: Job)
     with scenarios {
-  for end in job.listed_distances("--edges {job.corner_options()}") {
+  for end in job.listed_distances("--edges {job.corner_options()}", each(false, true)) {
     expect distance_error(job.true_corners([0; 8]), end) <= 0.05 + float_error
   }
 }
@@ -277,7 +284,7 @@ test "true corners within the tolerance keep each distance within its bound" (
   job: Job,
   trials: [[Percent; 8]; 10],
 ) with scenarios {
-  listed = job.listed_distances("--edges {job.corner_options()}")
+  listed = job.listed_distances("--edges {job.corner_options()}", each(false, true))
   for errors in trials {
     for truth in [job.true_corners(errors), job.true_corners(at_the_limits(errors))] {
       for end in listed { expect distance_error(truth, end) <= end.bound + float_error }
@@ -294,7 +301,7 @@ fn Job.for_tape(self) -> Job {
 test "each distance from an outline's own lengths is its distance, to the nearest tenth" (job: Job)
     with scenarios {
   taped = job.for_tape()
-  for end in taped.listed_distances(taped.length_options([0; 6])) {
+  for end in taped.listed_distances(taped.length_options([0; 6]), each(false, true)) {
     expect distance_error(job.true_corners([0; 8]), end) <= 0.05 + float_error
   }
 }
@@ -304,9 +311,34 @@ test "lengths within the tolerance are accepted, and keep each distance within i
   errors: [Percent; 6],
 ) with scenarios {
   taped = job.for_tape()
+  from_bottom = each(false, true)
   for lengths in [taped.length_options(errors), taped.length_options(at_the_limits(errors))] {
-    for end in taped.listed_distances(lengths) {
+    for end in taped.listed_distances(lengths, from_bottom) {
       expect distance_error(job.true_corners([0; 8]), end) <= end.bound + float_error
+    }
+  }
+}
+
+// The lengths here seldom agree exactly, so there's no one outline to compare with.
+test "a row is at the same place from either end, and the columns don't change" (
+  job: Job,
+  errors: [Percent; 6],
+) with scenarios {
+  taped = job.for_tape()
+  measurements = each("--edges {taped.corner_options()}", taped.length_options(errors))
+  downward = taped.output(measurements).split_text("\n\n").map(section => Text(section))
+  upward =
+    taped.output("{measurements} --from-bottom").split_text("\n\n").map(section => Text(section))
+  expect upward[..2] == downward[..2]
+
+  down_rows = downward[2].lines()[1..].map(line => line.words().list())
+  up_rows = upward[2].lines()[1..].reversed().map(line => line.words().list())
+  expect up_rows.map(cells => cells[..2].join(" ")) == down_rows.map(cells => cells[..2].join(" "))
+  for cell in [2, 4] {
+    length = float(down_rows[down_rows.size - 1][cell])
+    expect float(up_rows[0][cell]) == length
+    for row, down in down_rows {
+      expect (float(down[cell]) + float(up_rows[row][cell]) - length).abs() <= 0.1 + float_error
     }
   }
 }
