@@ -526,3 +526,47 @@ test "--from-bottom with corners needs --edges, once the measurements are all th
     expect_refusal(mural("{options} --top 4000", skewed), 2, "not both")
   })
 }
+
+// The middle row was checked separately, by Heron's formula at the ends of the tolerance.
+test "a bound from the bottom is from the true bottom corner" with scenarios {
+  with_tool(() => {
+    run = taped_mural("{tape_sizes} --from-bottom", "4082 3023 3985 2950 5144 4890")
+    expect run.stdout.lines()[8..] == [
+      "row  sketch y  up left  bound  up right  bound",
+      "  2       300      0.0    0.0       0.0    0.0",
+      "  1       150   1458.1    4.2    1493.8    4.3",
+      "  0         0   2950.0    3.0    3023.0    3.0",
+      "",
+      "The largest bound is 5.2 mm.",
+    ]
+  })
+}
+
+// The longest row number is listed first. Only the top row, which is beyond the first 1,000, has a
+// distance that's wider than its heading.
+test "a long list from the bottom lines up" with scenarios {
+  with_tool(() => {
+    options = "--sketch 1x1200 --spacing 1 --tolerance 0 --edges --from-bottom"
+    lines =
+      mural(options, "0,100000 50000,100000 50000,0 0,0").stdout.lines().map(line => Text(line))
+    expect lines[6..8] == [
+      " row  sketch y   up left  bound  up right  bound",
+      "1200      1200       0.0    0.0       0.0    0.0",
+    ]
+    expect lines[1207] == "   0         0  100000.0    0.0  100000.0    0.0"
+  })
+}
+
+test "the largest numbers that can be read give rows from the bottom" with scenarios {
+  most = "9223372036854.775807"
+  least = "-9223372036854.775808"
+  options = "--sketch {most}x{most} --spacing 5e12 --tolerance 1e12 --edges --from-bottom"
+  with_tool(() => {
+    cornered = mural(options, "{least},{least} {most},{least} {most},{most} {least},{most}")
+    expect cornered.stdout.lines()[8].words().list()[..4] == ["2", most, "0.0", "0.0"]
+    expect cornered.stdout.lines()[10].words().list()[2] == "18446744073709.6"
+
+    taped = taped_mural(options, "7e12 7e12 7e12 7e12 {most} {most}")
+    expect taped.stdout.lines()[10].words().list()[2..4] == ["7000000000000.0", "1000000000000.0"]
+  })
+}

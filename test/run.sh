@@ -39,14 +39,14 @@ print_marks() {
     --top-left 1000,3000 --top-right 3000,3000 --bottom-right 4000,0 --bottom-left 0,0
 }
 
-# Prints the edge list for the same sketch, with the spacing that's given.
+# Prints the edge list for the same sketch, with the spacing that's given and any flags after it.
 print_edges() {
-  timeout 60 "$PROGRAM" --sketch 400x300 --spacing "$1" --tolerance 2 \
+  timeout 60 "$PROGRAM" --sketch 400x300 --spacing "$@" --tolerance 2 \
     --top 2200 --right 2600 --bottom 4200 --left 2600 --rising 4000 --falling 4000
 }
 
 print_edges_from_corners() {
-  timeout 60 "$PROGRAM" --sketch 400x300 --spacing "$1" --tolerance 2 --edges \
+  timeout 60 "$PROGRAM" --sketch 400x300 --spacing "$@" --tolerance 2 --edges \
     --top-left 1000,2400 --top-right 3200,2400 --bottom-right 4200,0 --bottom-left 0,0
 }
 
@@ -57,6 +57,14 @@ distances > from_lengths
 expect_exit 0 print_edges_from_corners 0.01
 distances | cmp - from_lengths
 test "$(wc -l < from_lengths)" -eq 70002
+
+# So they do from the bottom, where the columns are as before and the rows run from 30,000 to 0.
+expect_exit 0 print_edges 0.01 --from-bottom
+distances > upward
+expect_exit 0 print_edges_from_corners 0.01 --from-bottom
+distances | cmp - upward
+test "$(head -n 40001 upward)" = "$(head -n 40001 from_lengths)"
+test "$(tail -n +40002 upward | cut -d ' ' -f 1)" = "$(seq 30000 -1 0)"
 
 with_closed_output() { "$@" >&-; }
 with_full_disk() { "$@" > /dev/full; }
@@ -77,6 +85,8 @@ expect_loss_is_reported print_marks 0.000001
 expect_loss_is_reported print_edges 200
 expect_loss_is_reported print_edges 0.000001
 expect_loss_is_reported print_edges_from_corners 200
+expect_loss_is_reported print_edges 0.000001 --from-bottom
+expect_loss_is_reported print_edges_from_corners 200 --from-bottom
 expect_loss_is_reported "$PROGRAM" --help
 expect_loss_is_reported "$PROGRAM" -h
 
@@ -89,6 +99,17 @@ test ! -s err
 rm code
 { print_edges 0.000001 2> err || echo "$?" > code; } | head -n 4 > out
 expect_text out 'along bottom'
+test "$(cat code)" -eq 141
+test ! -s err
+
+# This sketch has 10^12 rows, so they can't be worked out from the top and then turned around.
+rm code
+{
+  timeout 60 "$PROGRAM" --sketch 0.000001x1e6 --spacing 0.000001 --tolerance 2 --from-bottom \
+    --top 2200 --right 2600 --bottom 4200 --left 2600 --rising 4000 --falling 4000 2> err ||
+    echo "$?" > code
+} | head -n 8 > out
+expect_text out '1000000000000  1000000.000000      0.0    0.0       0.0    0.0'
 test "$(cat code)" -eq 141
 test ! -s err
 
