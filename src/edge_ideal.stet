@@ -1,6 +1,6 @@
 // The terms that the claims about the edge list are written in, beside those of src/ideal.stet.
 // Their numbers are exact and have no limit, and they call none of the program's code.
-import ./geometry { Corner, Edge, Lengths, Positive, Sketch }
+import ./geometry { Corner, Edge, Lengths, Origin, Positive, Sketch }
 import ./ideal { Matrix, Ray, Shape, Spot, squared_distance }
 
 // The square root of `square / divisor`.
@@ -70,6 +70,27 @@ pub spec fn Segment.distance_to(self, position: Int, side: Int, unit: Int) -> Su
   part = @end_weight * position
   whole = (part + @start_weight * (side - position)) * unit
   Surd { square: @squared_length * part * part, divisor: whole * whole }
+}
+
+// The same edge, with the origin as its start.
+pub spec fn Segment.seen_from(self, origin: Origin) -> Segment {
+  if origin is :start { return self }
+  Segment { ..self, start_weight: @end_weight, end_weight: @start_weight }
+}
+
+// As `distance_to`, but from either corner. `position` still counts from the start.
+pub spec fn Segment.distance_from(
+  self,
+  origin: Origin,
+  position: Int,
+  side: Int,
+  unit: Int,
+) -> Surd {
+  @seen_from(origin).distance_to(position_from(origin, position, side), side, unit)
+}
+
+pub spec fn position_from(origin: Origin, position: Int, side: Int) -> Int {
+  if origin is :start { position } else { side - position }
 }
 
 // The mapping weighs a corner by the area of the opposite corner's triangle.

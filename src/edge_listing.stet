@@ -8,6 +8,7 @@ import ./ruler { Distance, Ruler }
 
 // The lines that cross one side of the sketch, and the two edges that they run between.
 pub spec data Family {
+  headings: List<Text>,
   side: Positive,
   spacing: Positive,
   first: Ruler,
@@ -57,6 +58,39 @@ pub spec fn Family.largest(self, count: Int) -> Int {
   max(@largest(count - 1), @bound_at(@line_at(count - 1)))
 }
 
+pub spec fn Family.whole_text(self, widths: [Int]) -> [u8] {
+  opaque
+  aligned(@headings, widths) + @text(widths, @count())
+}
+
+pub spec fn columns(edges: Edges, sketch: Sketch, spacing: Positive) -> Family {
+  opaque
+  Family {
+    headings: ["column", "sketch x", "along top", "bound", "along bottom", "bound"],
+    side: sketch.width,
+    spacing,
+    first: edges.top,
+    second: edges.bottom,
+    origin: :start,
+  }
+}
+
+pub spec fn rows(edges: Edges, sketch: Sketch, spacing: Positive, from_bottom: Bool) -> Family {
+  opaque
+  Family {
+    headings: if from_bottom {
+      ["row", "sketch y", "up left", "bound", "up right", "bound"]
+    } else {
+      ["row", "sketch y", "down left", "bound", "down right", "bound"]
+    },
+    side: sketch.height,
+    spacing,
+    first: edges.left,
+    second: edges.right,
+    origin: if from_bottom { :end } else { :start },
+  }
+}
+
 pub spec fn whole_text(
   edges: Edges,
   sketch: Sketch,
@@ -65,33 +99,11 @@ pub spec fn whole_text(
   column_widths: [Int],
   row_widths: [Int],
 ) -> [u8] {
-  columns = Family {
-    side: sketch.width,
-    spacing,
-    first: edges.top,
-    second: edges.bottom,
-    origin: :start,
-  }
-
-  rows = Family {
-    side: sketch.height,
-    spacing,
-    first: edges.left,
-    second: edges.right,
-    origin: if from_bottom { :end } else { :start },
-  }
-
-  row_headings = if from_bottom {
-    aligned(["row", "sketch y", "up left", "bound", "up right", "bound"], row_widths)
-  } else {
-    aligned(["row", "sketch y", "down left", "bound", "down right", "bound"], row_widths)
-  }
-
+  across = columns(edges, sketch, spacing)
+  down = rows(edges, sketch, spacing, from_bottom)
   "All lengths are in millimeters. Each true distance is within its bound of the one listed.\n\n"
-    + aligned(["column", "sketch x", "along top", "bound", "along bottom", "bound"], column_widths)
-    + columns.text(column_widths, columns.count())
+    + across.whole_text(column_widths)
     + "\n"
-    + row_headings
-    + rows.text(row_widths, rows.count())
-    + closing(max(columns.largest(columns.count()), rows.largest(rows.count())))
+    + down.whole_text(row_widths)
+    + closing(max(across.largest(across.count()), down.largest(down.count())))
 }

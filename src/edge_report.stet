@@ -44,6 +44,7 @@ data Section { headings: List<Text>, lines: Lines, first: Ruler, second: Ruler, 
 
 spec fn Section.family(self) -> Family {
   Family {
+    headings: @headings,
     side: @lines.length,
     spacing: @lines.spacing,
     first: @first,
@@ -53,6 +54,8 @@ spec fn Section.family(self) -> Family {
 }
 
 fn columns(edges: Edges, sketch: Sketch, spacing: Positive) -> Section {
+  claim result.family() == edge_listing.columns(edges, sketch, spacing)
+
   Section {
     headings: ["column", "sketch x", "along top", "bound", "along bottom", "bound"],
     lines: Lines { length: sketch.width, spacing },
@@ -63,6 +66,8 @@ fn columns(edges: Edges, sketch: Sketch, spacing: Positive) -> Section {
 }
 
 fn rows(edges: Edges, sketch: Sketch, spacing: Positive, from_bottom: Bool) -> Section {
+  claim result.family() == edge_listing.rows(edges, sketch, spacing, from_bottom)
+
   Section {
     headings: if from_bottom {
       ["row", "sketch y", "up left", "bound", "up right", "bound"]
@@ -80,11 +85,7 @@ fn rows(edges: Edges, sketch: Sketch, spacing: Positive, from_bottom: Bool) -> S
 fn print_section(section: Section) -> Tenths {
   spec family = section.family()
   claim never panics except ["deep recursion"]
-  claim if succeeds {
-    io.printed()
-      == aligned(section.headings, section.widths()) + family.text(section.widths(), family.count())
-  }
-
+  claim if succeeds { io.printed() == family.whole_text(section.widths()) }
   claim if succeeds { result.units == family.largest(family.count()) }
 
   widths = section.widths()
@@ -95,7 +96,7 @@ fn print_section(section: Section) -> Tenths {
     invariant io.printed() == aligned(section.headings, widths) + family.text(widths, step)
     invariant largest_bound.units == family.largest(step)
 
-    entry = section.entry(step)
+    entry = section.entry(section.line_at(step))
     largest_bound = max(largest_bound, entry.bound)
     io.write_stdout(table_line(entry.cells, widths))
   }
@@ -103,20 +104,24 @@ fn print_section(section: Section) -> Tenths {
   largest_bound
 }
 
-data Entry { cells: List<Text>, bound: Tenths }
-
-// For the line that's `step` lines from the origin, since they're listed in the order they're
-// marked.
-fn Section.entry(self, step: Int) -> Entry {
+// The lines are listed in the order that they're marked, from the origin.
+fn Section.line_at(self, step: Int) -> Int {
   proved require 0 <= step < @family().count()
-  claim never panics except ["deep recursion"]
-  claim result.cells == @family().cells(@family().line_at(step)), result.cells.size == 6
-  claim result.bound.units == @family().bound_at(@family().line_at(step))
+  claim result == @family().line_at(step), 0 <= result < @family().count()
 
-  line = match @origin {
+  match @origin {
     :start => step
     :end => @lines.last() - step
   }
+}
+
+data Entry { cells: List<Text>, bound: Tenths }
+
+fn Section.entry(self, line: Int) -> Entry {
+  proved require 0 <= line < @family().count()
+  claim never panics except ["deep recursion"]
+  claim result.cells == @family().cells(line), result.cells.size == 6
+  claim result.bound.units == @family().bound_at(line)
 
   first = @first.distance_from(@origin, @lines.position(line), @lines.length)
   second = @second.distance_from(@origin, @lines.position(line), @lines.length)
@@ -142,8 +147,11 @@ fn Section.widths(self) -> List<Int> {
   claim result.size == 6
 
   var widths: List<Int> = @headings.map(heading => heading.size)
-  for step in 0..min(@lines.last(), lines_previewed) { widen(edit widths, @entry(step).cells) }
-  widen(edit widths, @entry(@lines.last()).cells)
+  for step in 0..min(@lines.last(), lines_previewed) {
+    widen(edit widths, @entry(@line_at(step)).cells)
+  }
+
+  widen(edit widths, @entry(@line_at(@lines.last())).cells)
   widths
 }
 

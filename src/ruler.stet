@@ -44,6 +44,15 @@ pub fn Ruler.distance_from(self, origin: Origin, position: Length, side: Positiv
   require 0 <= position <= side
   claim never panics except ["deep recursion"]
   claim terminates
+  claim @measured.segment()
+    .distance_from(origin, position.units, side.units, 100_000)
+    .rounds_to(result.length.units)
+  claim segments.limit_from(origin, @least.segment(), @most.segment())
+    .distance_from(origin, position.units, side.units, 100_000)
+    .is_at_least(result.length.units - result.bound.units)
+  claim segments.limit_from(origin, @most.segment(), @least.segment())
+    .distance_from(origin, position.units, side.units, 100_000)
+    .is_at_most(result.length.units + result.bound.units)
 
   match origin {
     :start => @distance(position, side)
@@ -53,7 +62,7 @@ pub fn Ruler.distance_from(self, origin: Origin, position: Length, side: Positiv
 
 // The same edge, from its other corner. The weights that put a line farthest from one corner put it
 // nearest to the other, so the limits trade weights, and keep their lengths.
-pub fn Ruler.reversed(self) -> Ruler {
+fn Ruler.reversed(self) -> Ruler {
   Ruler {
     measured: @measured.reversed(),
     least: Span { ..@most.reversed(), squared_length: @least.squared_length },

@@ -1,6 +1,6 @@
 // How a distance along an edge depends on the edge's length and weights.
 import /src/edge_ideal { Segment, Surd, segment_of }
-import /src/geometry { Edge }
+import /src/geometry { Edge, Origin }
 import /src/ideal { Shape, Spot, squared_distance }
 import ./bounds { squares_keep_order }
 
@@ -49,6 +49,11 @@ pub spec fn leans_no_more(a: Segment, b: Segment) -> Bool {
 
 pub spec fn is_inside(a: Segment, b: Segment) -> Bool {
   a.is_sound() and b.is_sound() and a.squared_length <= b.squared_length and leans_no_more(a, b)
+}
+
+// A limit for distances from the origin. From the end, it has the other limit's weights.
+pub spec fn limit_from(origin: Origin, own: Segment, other: Segment) -> Segment {
+  if origin is :start { own } else { Segment { ..other, squared_length: own.squared_length } }
 }
 
 // The same segment, counted in units that are `scale` times smaller.
