@@ -2,9 +2,9 @@
 //
 // As in src/guarantees.stet, `truth` is counted in units of 1/scale of a nanometer, for any scale
 // at all, and `matrix` is any perspective mapping that takes the sketch's corners to its corners.
-import ./edge_ideal { Surd, mapped_distance, segment_of, side_of, tapes_of }
+import ./edge_ideal { Surd, mapped_distance, position_from, segment_of, side_of, tapes_of }
 import ./edges { Edges, from_corners, from_lengths }
-import ./geometry { Edge, Length, Lengths, Positive, Sketch, Tolerance }
+import ./geometry { Edge, Length, Lengths, Origin, Positive, Sketch, Tolerance }
 import ./guarantees { is_within_tolerance, true_outline_is_convex }
 import ./ideal { Matrix, Shape, shape_of }
 import ./outline { Outline }
@@ -17,13 +17,14 @@ import ./proofs/tension
 import ./ruler { Distance, Ruler }
 import ./taped { TapedOutline }
 
-// One end of a grid line, and what the list says of it.
-pub spec data End { sketch: Sketch, edge: Edge, position: Length, listed: Distance }
+// One end of a grid line, and what the list says of it. With `--from-bottom`, the origin of
+// the left and right edges is their end.
+pub spec data End { sketch: Sketch, edge: Edge, origin: Origin, position: Length, listed: Distance }
 
 pub spec fn End.side(self) -> Positive { side_of(@sketch, @edge) }
 
 pub spec fn End.distance(self, matrix: Matrix, shape: Shape, scale: Int) -> Surd {
-  mapped_distance(matrix, @sketch, shape, scale, @edge, @position.units)
+  mapped_distance(matrix, @sketch, shape, scale, @edge, @origin, @position.units)
 }
 
 pub spec fn End.covers(self, distance: Surd) -> Bool {
@@ -41,7 +42,7 @@ pub proof fn bound_holds_for_corners(
   matrix: Matrix,
 ) {
   require from_corners(outline) == edges, 0 <= end.position <= end.side()
-  require edges.at(end.edge).distance(end.position, end.side()) == end.listed
+  require edges.at(end.edge).distance_from(end.origin, end.position, end.side()) == end.listed
   require is_within_tolerance(truth, scale, outline), matrix.fits(end.sketch, truth)
   claim end.covers(end.distance(matrix, truth, scale))
 
@@ -70,7 +71,7 @@ pub proof fn bound_holds_for_lengths(
   matrix: Matrix,
 ) {
   require from_lengths(outline) == edges, 0 <= end.position <= end.side()
-  require edges.at(end.edge).distance(end.position, end.side()) == end.listed
+  require edges.at(end.edge).distance_from(end.origin, end.position, end.side()) == end.listed
   require truth.winds(winding), tapes_of(outline.lengths).fit(truth, scale, outline.tolerance.units)
   require matrix.fits(end.sketch, truth)
   claim end.covers(end.distance(matrix, truth, scale))
@@ -100,31 +101,32 @@ proof fn bound_holds_between_the_limits(
   spec segment = segment_of(truth, end.edge)
 
   require 0 <= end.position <= end.side()
-  require edges.at(end.edge).distance(end.position, end.side()) == end.listed
+  require edges.at(end.edge).distance_from(end.origin, end.position, end.side()) == end.listed
   require scale > 0, truth.winds(winding), matrix.fits(end.sketch, truth)
   require segments.is_inside(segments.scaled(least, scale), segment)
   require segments.is_inside(segment, segments.scaled(most, scale))
 
   claim end.covers(end.distance(matrix, truth, scale))
 
-  End { sketch, edge, position, listed } = end
+  End { sketch, edge, origin, position, listed } = end
   low = listed.length.units - listed.bound.units
   high = listed.length.units + listed.bound.units
+  segments.limits_hold_from(origin, least, most, segment, scale)
   segments.distance_is_between(
-    least,
-    most,
-    segment,
+    segments.limit_from(origin, least, most).seen_from(origin),
+    segments.limit_from(origin, most, least).seen_from(origin),
+    segment.seen_from(origin),
     scale,
-    position.units,
+    position_from(origin, position.units, end.side().units),
     end.side().units,
     low,
     high,
   )
   along.any_fit_follows_the_segment(
-    matrix, sketch, truth, winding, scale, edge, position.units, low,
+    matrix, sketch, truth, winding, scale, edge, origin, position.units, low,
   )
   along.any_fit_follows_the_segment(
-    matrix, sketch, truth, winding, scale, edge, position.units, high,
+    matrix, sketch, truth, winding, scale, edge, origin, position.units, high,
   )
 }
 
@@ -139,12 +141,12 @@ pub proof fn distance_is_the_nearest_tenth(
   spec shape = shape_of(outline.corners)
 
   require from_corners(outline) == edges, 0 <= end.position <= end.side()
-  require edges.at(end.edge).distance(end.position, end.side()) == end.listed
+  require edges.at(end.edge).distance_from(end.origin, end.position, end.side()) == end.listed
   require matrix.fits(end.sketch, shape)
 
   claim end.distance(matrix, shape, 1).rounds_to(end.listed.length.units)
 
-  End { sketch, edge, position, listed } = end
+  End { sketch, edge, origin, position, listed } = end
   prove corners.is_ruler_for(edges.at(edge), shape, outline.tolerance.units, edge)
   twice = 2 * listed.length.units
   along.any_fit_follows_the_segment(
@@ -154,6 +156,7 @@ pub proof fn distance_is_the_nearest_tenth(
     outline.winding,
     1,
     edge,
+    origin,
     position.units,
     twice - 1,
   )
@@ -164,6 +167,7 @@ pub proof fn distance_is_the_nearest_tenth(
     outline.winding,
     1,
     edge,
+    origin,
     position.units,
     twice + 1,
   )
@@ -194,14 +198,15 @@ pub proof fn corners_and_lengths_give_the_same_distance(
   cornered: Outline,
   taped: TapedOutline,
   edge: Edge,
+  origin: Origin,
   position: Length,
   side: Positive,
   by_corners: Distance,
   by_lengths: Distance,
 ) {
   require tapes_of(taped.lengths).fit(shape_of(cornered.corners), 1, 0), 0 <= position <= side
-  require from_corners(cornered).at(edge).distance(position, side) == by_corners
-  require from_lengths(taped).at(edge).distance(position, side) == by_lengths
+  require from_corners(cornered).at(edge).distance_from(origin, position, side) == by_corners
+  require from_lengths(taped).at(edge).distance_from(origin, position, side) == by_lengths
   claim by_corners.length == by_lengths.length
 
   shape = shape_of(cornered.corners)
@@ -215,29 +220,37 @@ pub proof fn corners_and_lengths_give_the_same_distance(
     shape,
     cornered.winding,
   )
-  (a, b) = (segment_of(shape, edge), ruler.measured.segment())
+  (a, b) = (segment_of(shape, edge).seen_from(origin), ruler.measured.segment().seen_from(origin))
+  at = position_from(origin, position.units, side.units)
   (first, second) = (by_corners.length.units, by_lengths.length.units)
-  segments.listed_distance_grows(a, b, position.units, position.units, side.units, first, second)
-  segments.listed_distance_grows(b, a, position.units, position.units, side.units, second, first)
+  segments.listed_distance_grows(a, b, at, at, side.units, first, second)
+  segments.listed_distance_grows(b, a, at, at, side.units, second, first)
 }
 
-// Along an edge, the distances never decrease.
+// Along an edge, the distances never decrease as the lines get farther from the origin.
 pub proof fn distances_never_decrease(
   ruler: Ruler,
+  origin: Origin,
   side: Positive,
   from: Length,
   to: Length,
   near: Distance,
   far: Distance,
 ) {
-  require 0 <= from <= to <= side,
-    ruler.distance(from, side) == near,
-    ruler.distance(to, side) == far
+  require if origin is :start { 0 <= from <= to <= side } else { 0 <= to <= from <= side }
+  require ruler.distance_from(origin, from, side) == near
+  require ruler.distance_from(origin, to, side) == far
   claim near.length <= far.length
 
-  segment = ruler.measured.segment()
+  segment = ruler.measured.segment().seen_from(origin)
   segments.listed_distance_grows(
-    segment, segment, from.units, to.units, side.units, near.length.units, far.length.units,
+    segment,
+    segment,
+    position_from(origin, from.units, side.units),
+    position_from(origin, to.units, side.units),
+    side.units,
+    near.length.units,
+    far.length.units,
   )
 }
 
@@ -246,20 +259,24 @@ pub proof fn distances_never_decrease(
 pub proof fn distances_span_the_taped_edge(
   outline: TapedOutline,
   edge: Edge,
+  origin: Origin,
   side: Positive,
   first: Distance,
   last: Distance,
 ) {
   spec length = tapes_of(outline.lengths).along(edge)
+  spec near = if origin is :start { Length(0) } else { side }
+  spec far = if origin is :start { side } else { Length(0) }
 
-  require from_lengths(outline).at(edge).distance(0, side) == first
-  require from_lengths(outline).at(edge).distance(side, side) == last
+  require from_lengths(outline).at(edge).distance_from(origin, near, side) == first
+  require from_lengths(outline).at(edge).distance_from(origin, far, side) == last
 
   claim first.length == 0
   claim Surd { square: length * length, divisor: 100_000 * 100_000 }.rounds_to(last.length.units)
 
   ruler = from_lengths(outline).at(edge)
+  segment = ruler.measured.segment().seen_from(origin)
   prove tapes.is_ruler_for(ruler, tapes_of(outline.lengths), outline.tolerance.units, edge)
-  segments.first_distance_is_zero(ruler.measured.segment(), side.units, first.length.units)
-  segments.last_distance_is_the_length(ruler.measured.segment(), side.units, last.length.units)
+  segments.first_distance_is_zero(segment, side.units, first.length.units)
+  segments.last_distance_is_the_length(segment, side.units, last.length.units)
 }

@@ -36,25 +36,26 @@ pub spec fn distance_between(spot: Spot, ray: Ray, unit: Int) -> Surd {
   }
 }
 
-// This defines a distance: from the edge's left or top corner, to where the matrix puts the end of
-// the line that's at `position`. The shape is in units of 1/scale of a nanometer, and the distance
-// is in tenths of a millimeter.
+// This defines a distance: from the edge's corner that's the origin, to where the matrix puts the
+// end of the line that's at `position`. The shape is in units of 1/scale of a nanometer, and the
+// distance is in tenths of a millimeter.
 pub spec fn mapped_distance(
   matrix: Matrix,
   sketch: Sketch,
   shape: Shape,
   scale: Int,
   edge: Edge,
+  origin: Origin,
   position: Int,
 ) -> Surd {
-  (corner, end_of_line) = match edge {
-    :top => (shape.top_left, matrix.apply(position, 0))
-    :bottom => (shape.bottom_left, matrix.apply(position, sketch.height.units))
-    :left => (shape.top_left, matrix.apply(0, position))
-    :right => (shape.top_right, matrix.apply(sketch.width.units, position))
+  (start, end, end_of_line) = match edge {
+    :top => (shape.top_left, shape.top_right, matrix.apply(position, 0))
+    :bottom => (shape.bottom_left, shape.bottom_right, matrix.apply(position, sketch.height.units))
+    :left => (shape.top_left, shape.bottom_left, matrix.apply(0, position))
+    :right => (shape.top_right, shape.bottom_right, matrix.apply(sketch.width.units, position))
   }
 
-  distance_between(corner, end_of_line, 100_000 * scale)
+  distance_between(if origin is :start { start } else { end }, end_of_line, 100_000 * scale)
 }
 
 // An edge's length, and the weights of its two corners.

@@ -1,7 +1,7 @@
 // Why a segment's formula gives the distance that any perspective mapping does. On an edge, the
 // blend of the four corners has only that edge's two.
 import /src/edge_ideal { Segment, Surd, distance_between, mapped_distance, segment_of, side_of }
-import /src/geometry { Edge, Length, Point, Sketch }
+import /src/geometry { Edge, Length, Origin, Point, Sketch }
 import /src/ideal { Matrix, Ray, Shape, Spot, squared_distance }
 import ./between { Shares, blend }
 import ./perspective { common_factors, shares_at }
@@ -92,6 +92,24 @@ proof fn two_ends_give_the_formula(
     == segment.distance_to(position, side, unit)
 }
 
+proof fn two_ends_give_the_formula_from_the_end(
+  start: Spot,
+  end: Spot,
+  segment: Segment,
+  position: Int,
+  side: Int,
+  unit: Int,
+) {
+  require segment.squared_length == squared_distance(end, start)
+  claim distance_between(end, two_ends(start, end, segment, position, side), unit)
+    == segment.distance_from(:end, position, side, unit)
+
+  reversed = segment.seen_from(:end)
+  prove two_ends(start, end, segment, position, side)
+    == two_ends(end, start, reversed, side - position, side)
+  two_ends_give_the_formula(end, start, reversed, side - position, side, unit)
+}
+
 proof fn factor_expands(spot: Spot, ray: Ray, unit: Int, factor: Int) {
   claim distance_between(spot, ray.times(factor), unit)
     == expanded(distance_between(spot, ray, unit), factor)
@@ -125,6 +143,7 @@ pub proof fn any_fit_follows_the_segment(
   winding: Int,
   scale: Int,
   edge: Edge,
+  origin: Origin,
   position: Int,
   n: Int,
 ) {
@@ -134,19 +153,21 @@ pub proof fn any_fit_follows_the_segment(
   require matrix.fits(sketch, shape), shape.winds(winding), 0 <= position <= side
 
   claim compare_alike(
-    mapped_distance(matrix, sketch, shape, scale, edge, position),
-    segment_of(shape, edge).distance_to(position, side, unit),
+    mapped_distance(matrix, sketch, shape, scale, edge, origin, position),
+    segment_of(shape, edge).distance_from(origin, position, side, unit),
     n,
   )
 
   point = point_on(sketch, edge, position)
   (start, end) = (shape.at(edge.start), shape.at(edge.end))
+  corner = if origin is :start { start } else { end }
   mapped = matrix.apply(point.x.units, point.y.units)
   ends = two_ends(start, end, segment_of(shape, edge), position, side)
   factors = common_factors(matrix, sketch, shape, point)
   blend_has_two_ends(sketch, shape, winding, edge, position)
   two_ends_give_the_formula(start, end, segment_of(shape, edge), position, side, unit)
-  factor_changes_nothing(start, mapped, unit, factors.0, n)
-  factor_changes_nothing(start, blend(shares_at(sketch, point), shape), unit, factors.1, n)
-  factor_changes_nothing(start, ends, unit, winding * other_side(sketch, edge), n)
+  two_ends_give_the_formula_from_the_end(start, end, segment_of(shape, edge), position, side, unit)
+  factor_changes_nothing(corner, mapped, unit, factors.0, n)
+  factor_changes_nothing(corner, blend(shares_at(sketch, point), shape), unit, factors.1, n)
+  factor_changes_nothing(corner, ends, unit, winding * other_side(sketch, edge), n)
 }

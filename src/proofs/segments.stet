@@ -56,6 +56,25 @@ pub spec fn limit_from(origin: Origin, own: Segment, other: Segment) -> Segment 
   if origin is :start { own } else { Segment { ..other, squared_length: own.squared_length } }
 }
 
+// A segment that's between two limits is between them from either corner.
+pub proof fn limits_hold_from(
+  origin: Origin,
+  least: Segment,
+  most: Segment,
+  truth: Segment,
+  scale: Int,
+) {
+  require is_inside(scaled(least, scale), truth), is_inside(truth, scaled(most, scale))
+  claim is_inside(
+    scaled(limit_from(origin, least, most).seen_from(origin), scale),
+    truth.seen_from(origin),
+  )
+  claim is_inside(
+    truth.seen_from(origin),
+    scaled(limit_from(origin, most, least).seen_from(origin), scale),
+  )
+}
+
 // The same segment, counted in units that are `scale` times smaller.
 pub spec fn scaled(segment: Segment, scale: Int) -> Segment {
   Segment { ..segment, squared_length: segment.squared_length * (scale * scale) }
