@@ -11,6 +11,7 @@ import ./outline { Outline }
 import ./proofs/agreement
 import ./proofs/along
 import ./proofs/corners
+import ./proofs/ends
 import ./proofs/segments
 import ./proofs/tapes
 import ./proofs/tension
@@ -279,4 +280,31 @@ pub proof fn distances_span_the_taped_edge(
   prove tapes.is_ruler_for(ruler, tapes_of(outline.lengths), outline.tolerance.units, edge)
   segments.first_distance_is_zero(segment, side.units, first.length.units)
   segments.last_distance_is_the_length(segment, side.units, last.length.units)
+}
+
+// A line is at the same place whichever end it's measured from: its two distances add up to the
+// edge's measured length, to within 0.1 mm. That holds even if six lengths don't quite agree.
+pub proof fn both_ends_give_the_same_place(
+  ruler: Ruler,
+  position: Length,
+  side: Positive,
+  down: Distance,
+  up: Distance,
+) {
+  spec length = Surd { square: ruler.measured.squared_length.value(), divisor: 100_000 * 100_000 }
+  spec sum = down.length.units + up.length.units
+
+  require 0 <= position <= side
+  require ruler.distance_from(:start, position, side) == down
+  require ruler.distance_from(:end, position, side) == up
+
+  claim length.is_at_least(sum - 1), length.is_at_most(sum + 1)
+
+  ends.listed_distances_add_up(
+    ruler.measured.segment(),
+    position.units,
+    side.units,
+    down.length.units,
+    up.length.units,
+  )
 }
