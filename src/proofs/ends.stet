@@ -1,7 +1,7 @@
 // Why the distances from an edge's two corners add up to its length. They're two shares of one
 // square root, and only their squares are whole numbers.
 import /src/edge_ideal { Segment, Surd }
-import ./segments { order_scales, products_keep_order }
+import ./segments { products_keep_order }
 import ./tapes { roots_keep_order }
 
 // If x√m <= p√n and y√m <= q√n, then (x + y)√m <= (p + q)√n.
@@ -26,7 +26,6 @@ proof fn least_shares_add_up(square: Int, p: Int, q: Int, unit: Int, a: Int, b: 
 
   (x, y) = (max(a, 0), max(b, 0))
   sums_keep_order(((p + q) * unit) * ((p + q) * unit), x, y, square, p, q)
-  order_scales((x + y) * (x + y) * (unit * unit), square, (p + q) * (p + q))
   prove Surd { square, divisor: unit * unit }.is_at_least(x + y)
 }
 
@@ -36,7 +35,6 @@ proof fn most_shares_add_up(square: Int, p: Int, q: Int, unit: Int, a: Int, b: I
   claim Surd { square, divisor: unit * unit }.is_at_most(a + b)
 
   sums_keep_order(square, p, q, ((p + q) * unit) * ((p + q) * unit), a, b)
-  order_scales(square, (a + b) * (a + b) * (unit * unit), (p + q) * (p + q))
 }
 
 // Each distance is rounded by at most a half, so their sum is off by at most 1.
