@@ -24,7 +24,8 @@ None.
 ## Other rules
 - A number that needs more than six decimal places, or is beyond about 9.2e12 mm, is refused and never
   rounded.
-- The tolerance has no default, and may be 0. An option that's given twice is refused.
+- The tolerance has no default, and may be 0. An option that takes a value is refused if it's given
+  twice. `--edges` and `--from-bottom` may be repeated.
 - If corners or lengths are missing, the first that's missing is named. With neither, that's `--top-left`.
   That, or a mix of the two, is reported before `--from-bottom` is refused for lack of `--edges`.
 - The sketch's size and the spacing are taken as exact.

@@ -79,6 +79,22 @@ right edges, from their top corners. Then snap a line between each pair of marks
   lengths agree can miss a misread one, and the bounds don't cover that. On a wall of 20 by 2 m, at a
   tolerance of 5 mm, a side that's read as 2100 is accepted.
 
+### Working up from the ground
+Add `--from-bottom` to measure the rows up the left and right edges, from their bottom corners. The rows
+of the list above become:
+
+    row  sketch y  up left  bound  up right  bound
+      2       300      0.0    0.0       0.0    0.0
+      1       150   1458.1    4.2    1493.8    4.3
+      0         0   2950.0    3.0    3023.0    3.0
+
+- The bottom row comes first. Each row keeps its number and its sketch y, so a short cell is still at the
+  bottom. The columns don't change.
+- A distance is the edge's measured length less the distance down, and is only rounded after that. So it
+  can be 0.1 mm from what you'd get by subtracting the listed figures.
+- `bound` is from the true bottom corner, so it can differ from the row's bound from the top.
+- With corners it needs `--edges`. Without that it exits with 2, whatever the outline is.
+
 ### When the lengths don't quite agree
 Five lengths fix a flat outline, so six seldom agree exactly. None of them is adjusted or preferred.
 Each edge keeps its own measured length, and the other five decide how it's divided: they make the
@@ -132,21 +148,26 @@ Proved, for corners and the table of marks:
   bound. The grid's lines are at each multiple of the spacing and on the far edge.
 
 Proved, for the edge list. A true outline here is any flat, convex one whose corners are at fractions of
-a millimeter, however fine:
+a millimeter, however fine. Each of these holds with or without `--from-bottom`:
 - **The bound holds.** If the true corners, or the true outline's six lengths, are within the tolerance,
   each true distance is within its bound, rounding included.
 - **The distances from corners are right.** Each is where the homography through the measured corners
   puts it, to the nearest 0.1 mm, with ties to even. Exact lengths for the same outline give the same ones.
-- **Along an edge, the distances never decrease,** and they run from 0 to its measured length, rounded.
+- **Along an edge, the distances never decrease** as they're listed, and they run from 0 to its measured
+  length, rounded.
+- **A row is at the same place from either end.** Its distances down and up add up to the edge's measured
+  length, to within 0.1 mm, even if the lengths don't quite agree.
 - **Lengths that fit are never said to disagree.** Lengths that fail check 1 or 2 get a message, no list
   and exit code 1. Those that pass both get a list if a true outline fits them. Corners are refused just
   as they are for the table.
 - **Every line is printed once.** Exit code 0 means that the whole list was printed, for the very sketch,
   spacing, measurements and tolerance that were read. It has the table's grid lines in order, each with
-  its two distances and their bounds, and then the largest bound.
+  its two distances and their bounds, and then the largest bound. `--from-bottom` lists the rows from the
+  last to the first, and leaves the columns as they are.
 
 Proved for both:
-- **Anything but four corners alone or six lengths alone exits with 2.**
+- **Anything but four corners alone or six lengths alone exits with 2.** So do corners with
+  `--from-bottom` and no `--edges`, and nothing is printed.
 - **It doesn't stop partway.** Checking the outline and working out each mark or distance always finish,
   and nothing after reading the options panics or quits early. It exits with 3 or 141 exactly when a
   write of the table, the list or the help fails.
@@ -164,12 +185,12 @@ Only tested:
 - Reading the options: which text becomes which number, and what else is refused with exit code 2.
 - Which explanation is given, which corner it names, and its wording.
 - What the help says, and that all of it is printed.
-- That the columns line up, apart from a bound of 1000 mm or more in the table, or after the edge list's
-  first 1,000 columns or rows. The proof allows any padding.
+- That the columns line up, apart from a bound of 1000 mm or more in the table, or after the first 1,000
+  columns or rows that the edge list prints. The proof allows any padding.
 - That laying out and printing the table or the list comes to an end.
 - That a closed pipe gives 141, and other lost output gives 3 and a message.
 
 The tests also run the whole command on drawn jobs, with up to six decimal places in each number. They
-check every line of the table and the list, and compare the marks, distances and bounds with a separate
-solution by Gaussian elimination. For drawn lengths, a separate search builds an outline that fits
-whenever they're said to agree.
+check every line of the table and the list, from the top and from the bottom, and compare the marks,
+distances and bounds with a separate solution by Gaussian elimination. For drawn lengths, a separate
+search builds an outline that fits whenever they're said to agree.
