@@ -127,66 +127,68 @@ That's cautious, since the length and the areas may not be able to reach their l
 about a second for 80,000 lines.
 
 ## What's proved and what's tested
-The proofs run from the options, once they've been read as numbers, to the bytes that are printed and
-the exit code. The main statements are on `main` and the `run` functions in src/main.stet, and in
-src/guarantees.stet and src/edge_guarantees.stet. src/listing.stet spells out the table, and
-src/edge_listing.stet the edge list.
+The proofs run from the options, once they've been read as numbers, to what's printed and the exit code.
 
-Proved, for corners and the table of marks:
+They take the wall to be flat, and a bound only holds if your measurements are within the tolerance.
+Getting marks or a list doesn't show that either is so. A misread length, two swapped lengths or a wall
+that isn't flat can all pass the checks.
+
+They cover true corners whose x and y are fractions, however fine. That leaves out irrational ones, such
+as the square root of 2.
+
+Proved, for the table of marks:
 - **The bound holds.** If the true corners are within the tolerance, the true mark is within the bound,
-  rounding included. The proof covers true corners at any fraction of a millimeter, however fine, and
-  any matrix that takes the sketch's corners to them.
+  rounding included.
 - **The bound is tight.** One that was 0.1 mm smaller wouldn't hold.
-- **The marks are right.** Each is where the homography through the measured corners puts it, to the
-  nearest 0.1 mm. One that's halfway between two tenths goes to the even one.
-- **The right outlines are refused.** An outline is accepted exactly when it and its extremes pass the
-  checks above. Then no outline within the tolerance crosses itself, caves inward or has three corners
-  in line. Any other gets a message, no marks and exit code 1.
-- **Every crossing is printed once.** For an accepted outline, exit code 0 means that the whole table
-  was printed, for the very sketch, spacing, corners and tolerance that were read. It has the crossings
-  in order, each with its row, column, exact sketch position, mark and bound, and then the largest
-  bound. The grid's lines are at each multiple of the spacing and on the far edge.
+- **The marks are right.** Each is where the perspective mapping through the measured corners puts it, to
+  the nearest 0.1 mm. One that's halfway between two tenths goes to the even one.
+- **Every crossing is printed once.** Exit code 0 means that the whole table was printed, for the numbers
+  that were read. It has the crossings in order, each with its row, column, exact sketch position, mark
+  and bound, and then the largest bound. The grid's lines are at each multiple of the spacing and on the
+  far edge.
 
-Proved, for the edge list. A true outline here is any flat, convex one whose corners are at fractions of
-a millimeter, however fine. Each of these holds with or without `--from-bottom`:
-- **The bound holds.** If the true corners, or the true outline's six lengths, are within the tolerance,
-  each true distance is within its bound, rounding included.
-- **The distances from corners are right.** Each is where the homography through the measured corners
-  puts it, to the nearest 0.1 mm, with ties to even. Exact lengths for the same outline give the same ones.
+Proved, for the edge list, with or without `--from-bottom`:
+- **The bound holds.** If the true corners, or the six lengths of a true outline that's convex, are within
+  the tolerance, each true distance is within its bound, rounding included.
+- **The distances from corners are right.** Each is where the same mapping puts it, rounded as a mark is.
+  Exact lengths for the same outline give the same distances.
 - **Along an edge, the distances never decrease** as they're listed, and they run from 0 to its measured
   length, rounded.
 - **A row is at the same place from either end.** Its distances down and up add up to the edge's measured
   length, to within 0.1 mm, even if the lengths don't quite agree.
-- **Lengths that fit are never said to disagree.** Lengths that fail check 1 or 2 get a message, no list
-  and exit code 1. Those that pass both get a list if a true outline fits them. Corners are refused just
-  as they are for the table.
-- **Every line is printed once.** Exit code 0 means that the whole list was printed, for the very sketch,
-  spacing, measurements and tolerance that were read. It has the table's grid lines in order, each with
-  its two distances and their bounds, and then the largest bound. `--from-bottom` lists the rows from the
-  last to the first, and leaves the columns as they are.
+- **Every line is printed once.** Exit code 0 means that the whole list was printed, for the numbers that
+  were read. It has the table's grid lines in order, each with its two distances and their bounds, and
+  then the largest bound. `--from-bottom` lists the rows from the last to the first, and leaves the
+  columns as they are.
 
-Proved for both:
-- **Anything but four corners alone or six lengths alone exits with 2.** So do corners with
-  `--from-bottom` and no `--edges`, and nothing is printed.
+Proved, for [refusals](#refused-outlines) and exit codes:
+- **The right corners are refused.** They're accepted exactly when their outline and its 256 extremes pass
+  the checks. Then no outline within the tolerance crosses itself, caves inward or has three corners in
+  line.
+- **Lengths that fit are never said to disagree.** Lengths that fail the first or second check are refused.
+  Any others are accepted if a flat, convex outline fits them. That they're refused if none fits is only
+  tested.
+- **A refused outline gets a message and exit code 1,** and no marks or list.
+- **Anything but four corners alone or six lengths alone exits with 2,** and gets no marks or list. So do
+  corners with `--from-bottom` and no `--edges`.
+- **Lost output shows in the exit code.** It's 3 or 141 exactly when a write of the table, the list or the
+  help fails.
 - **It doesn't stop partway.** Checking the outline and working out each mark or distance always finish,
-  and nothing after reading the options panics or quits early. It exits with 3 or 141 exactly when a
-  write of the table, the list or the help fails.
-
-The last of those doesn't cover running out of memory, or of stack in the big-number library, which
-recurses to split very long numbers. It takes the system's writes not to panic or hang.
+  and nothing after reading the options crashes or quits early. That doesn't cover running out of memory
+  or stack, or the system crashing or hanging as it writes.
 
 Only tested:
-- That lengths which no flat, convex outline fits never get a list. The check is exact, and src/hinge.stet
-  says why. But the outline that fits may have irrational corners, which the proofs can't speak of.
-- For the same reason, that lengths are accepted and their bounds hold when only an outline with
-  irrational corners fits them, as can happen at a tolerance of 0.
+- That lengths which no flat, convex outline fits never get a list. src/hinge.stet says why that check is
+  exact.
+- That lengths are accepted, and their bounds hold, when only an outline with irrational corners fits
+  them. That can happen at a tolerance of 0.
 - How small the edge list's bounds are, and that at a tolerance of 0 they're 0.0 for an exact distance
   and otherwise 0.1.
 - Reading the options: which text becomes which number, and what else is refused with exit code 2.
-- Which explanation is given, which corner it names, and its wording.
+- Which message is given, which corner or option it names, and its wording.
 - What the help says, and that all of it is printed.
-- That the columns line up, apart from a bound of 1000 mm or more in the table, or after the first 1,000
-  columns or rows that the edge list prints. The proof allows any padding.
+- That the columns line up. A bound of 1000 mm or more may stick out in the table, or after the edge
+  list's first 1,000 columns or rows.
 - That laying out and printing the table or the list comes to an end.
 - That a closed pipe gives 141, and other lost output gives 3 and a message.
 
@@ -194,3 +196,6 @@ The tests also run the whole command on drawn jobs, with up to six decimal place
 check every line of the table and the list, from the top and from the bottom, and compare the marks,
 distances and bounds with a separate solution by Gaussian elimination. For drawn lengths, a separate
 search builds an outline that fits whenever they're said to agree.
+
+The main claims are on `main` and the `run` functions in src/main.stet, and in src/guarantees.stet and
+src/edge_guarantees.stet. src/listing.stet spells out the table, and src/edge_listing.stet the edge list.
