@@ -570,3 +570,106 @@ test "the largest numbers that can be read give rows from the bottom" with scena
     expect taped.stdout.lines()[10].words().list()[2..4] == ["7000000000000.0", "1000000000000.0"]
   })
 }
+
+fn tape_twice(names: [Str]) -> Text {
+  names.map(name => "mural: tape {name} twice: the other lengths hardly check it\n").join("")
+}
+
+test "a long wall keeps its list, with a warning for each short side" with scenarios {
+  expected = """
+    All lengths are in millimeters. Each true distance is within its bound of the one listed.
+
+    column  sketch x  along top  bound  along bottom  bound
+         0         0        0.0    0.0           0.0    0.0
+         1       400    20000.0    5.0       20000.0    5.0
+
+    row  sketch y  down left  bound  down right  bound
+      0         0        0.0    0.0         0.0    0.0
+      1       300     2200.0    5.0      2000.0    5.0
+
+    The largest bound is 5.0 mm.
+
+    """
+  with_tool(() => {
+    options = "--sketch 400x300 --spacing 400 --tolerance 5"
+    run = taped_mural(options, "20000 2000 20000 2200 20100 20100")
+    expect run == CommandResult { stdout: expected, stderr: tape_twice(["--right", "--left"]) }
+  })
+}
+
+test "a tall wall gets a warning for its top and its bottom" with scenarios {
+  expected = """
+    All lengths are in millimeters. Each true distance is within its bound of the one listed.
+
+    column  sketch x  along top  bound  along bottom  bound
+         0         0        0.0    0.0           0.0    0.0
+         1       400     1100.0    2.0        1100.0    2.0
+
+    row  sketch y  up left  bound  up right  bound
+      1       300      0.0    0.0       0.0    0.0
+      0         0   6000.0    2.0    6000.0    2.0
+
+    The largest bound is 2.0 mm.
+
+    """
+  with_tool(() => {
+    options = "--sketch 400x300 --spacing 400 --tolerance 2 --from-bottom"
+    run = taped_mural(options, "1100 6000 1100 6000 6100 6100")
+    expect run == CommandResult { stdout: expected, stderr: tape_twice(["--top", "--bottom"]) }
+  })
+}
+
+test "the length that's unchecked needn't be the shortest" with scenarios {
+  expected = """
+    All lengths are in millimeters. Each true distance is within its bound of the one listed.
+
+    column  sketch x  along top  bound  along bottom  bound
+         0         0        0.0    0.0           0.0    0.0
+         1       400     4623.0    3.0        3600.0    3.0
+
+    row  sketch y  down left  bound  down right  bound
+      0         0        0.0    0.0         0.0    0.0
+      1       300     3600.0    3.0       700.0    3.0
+
+    The largest bound is 3.0 mm.
+
+    """
+  with_tool(() => {
+    options = "--sketch 400x300 --spacing 400 --tolerance 3"
+    run = taped_mural(options, "4623 700 3600 3600 3667 5091")
+    expect run == CommandResult { stdout: expected, stderr: tape_twice(["--left"]) }
+  })
+}
+
+test "at a tolerance of 0, no length is unchecked" with scenarios {
+  expected = """
+    All lengths are in millimeters. Each true distance is within its bound of the one listed.
+
+    column  sketch x  along top  bound  along bottom  bound
+         0         0        0.0    0.0           0.0    0.0
+         1       200      550.0    0.0         550.0    0.0
+         2       400     1100.0    0.0        1100.0    0.0
+
+    row  sketch y  down left  bound  down right  bound
+      0         0        0.0    0.0         0.0    0.0
+      1       200     4000.0    0.0      4000.0    0.0
+      2       300     6000.0    0.0      6000.0    0.0
+
+    The largest bound is 0.0 mm.
+
+    """
+  with_tool(() => {
+    options = "--sketch 400x300 --spacing 200 --tolerance 0"
+    run = taped_mural(options, "1100 6000 1100 6000 6100 6100")
+    expect run == CommandResult { stdout: expected }
+  })
+}
+
+test "lengths that are refused get no warning" with scenarios {
+  with_tool(() => {
+    options = "--sketch 400x300 --spacing 200 --tolerance 5"
+    run = taped_mural(options, "20000 2000 20000 2300 20100 20100")
+    expect_refusal(run, 1, "disagree")
+    expect run.stderr.lines().size == 1
+  })
+}
