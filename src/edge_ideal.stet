@@ -1,6 +1,6 @@
 // The terms that the claims about the edge list are written in, beside those of src/ideal.stet.
 // Their numbers are exact and have no limit, and they call none of the program's code.
-import ./geometry { Corner, Edge, Lengths, Origin, Positive, Sketch }
+import ./geometry { Corner, Edge, Lengths, Origin, Positive, Sketch, Tape }
 import ./ideal { Matrix, Ray, Shape, Spot, squared_distance }
 
 // The square root of `square / divisor`.
@@ -125,6 +125,28 @@ pub spec fn Tapes.along(self, edge: Edge) -> Int {
     :right => @right
     :bottom => @bottom
     :left => @left
+  }
+}
+
+pub spec fn Tapes.at(self, tape: Tape) -> Int {
+  match tape {
+    :top => @top
+    :right => @right
+    :bottom => @bottom
+    :left => @left
+    :rising => @rising
+    :falling => @falling
+  }
+}
+
+pub spec fn Tapes.replacing(self, tape: Tape, length: Int) -> Tapes {
+  match tape {
+    :top => Tapes { ..self, top: length }
+    :right => Tapes { ..self, right: length }
+    :bottom => Tapes { ..self, bottom: length }
+    :left => Tapes { ..self, left: length }
+    :rising => Tapes { ..self, rising: length }
+    :falling => Tapes { ..self, falling: length }
   }
 }
 

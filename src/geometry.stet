@@ -80,6 +80,9 @@ pub data Lengths {
   falling: Positive,
 }
 
+// One of the six lengths. Each has the name of its option.
+pub type Tape = top | right | bottom | left | rising | falling
+
 pub fn Lengths.along(self, edge: Edge) -> Positive {
   match edge {
     :top => @top

@@ -4,13 +4,14 @@ import tasks
 import ./edge_ideal { Tapes, tapes_of }
 import ./edge_report
 import ./edges { Edges }
-import ./geometry { Lengths, Point, Positive, Quad, Sketch, Tolerance }
+import ./geometry { Lengths, Point, Positive, Quad, Sketch, Tape, Tolerance }
 import ./ideal { Shape, Spot, shape_of }
 import ./listing
 import ./outline { Outline }
 import ./projection { Projection }
 import ./report
 import ./taped { TapedOutline }
+import ./warnings
 
 // Prints where to mark a sketch's grid on a skewed wall. All lengths are in millimeters.
 // Give either the four corners, measured from any one origin along a level x and a plumb y,
@@ -269,6 +270,14 @@ fn run_with_lengths(options: Options, lengths: Lengths) -> u8 {
           == edge_report.whole_list(rulers, options.sketch, options.spacing, options.from_bottom)
     }
   }
+
+  // Just the unchecked lengths get a warning, and only once the whole list has been written.
+  claim every tape: Tape {
+    (warnings.warn_of_unchecked(tape) called)
+      == (result == 0 and warnings.is_unchecked(tapes_of(lengths), options.tolerance.units, tape))
+  }
+
+  claim before io.write_stdout(_) { io.print_error never called }
 
   wall = TapedOutline(lengths, options.tolerance) catch problem {
     return refuse(edge_report.explanation(problem))

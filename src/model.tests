@@ -112,9 +112,38 @@ fn Job.output(self, measurements: Str) -> Text {
     + measurements
 
   var run = CommandResult {}
-  scenarios.run(main.main, autostart: false, () => { run = run_command(arguments) })
-  expect run.exit_code == 0 and run.stderr == ""
+  scenarios.run(main.main, autostart: false, () => {
+    run = run_command(arguments)
+    expect run.exit_code == 0 and run.stderr == length_warnings(arguments)
+  })
+
   run.stdout
+}
+
+fn value_of(arguments: Str, option: Str) -> Text? {
+  words = arguments.words().list()
+  words[try words.find(option) + 1]
+}
+
+// Runs the same command again, with each length longer and shorter by 20 times the tolerance.
+fn length_warnings(arguments: Str) -> Text {
+  slip = 20.0 * float(value_of(arguments, "--tolerance") else panic("it has no default"))
+  if slip == 0.0 { return "" }
+
+  var warnings = ""
+  for option in ["--top", "--right", "--bottom", "--left", "--rising", "--falling"] {
+    given = value_of(arguments, option) else continue
+    is_unchecked = [slip, -slip].any(change => {
+      slipped = (float(given) + change).to_fixed(6)
+      run_command(arguments.replace("{option} {given}", "{option} {slipped}")).exit_code == 0
+    })
+
+    if is_unchecked {
+      warnings.add("mural: tape {option} twice: the other lengths hardly check it\n")
+    }
+  }
+
+  warnings
 }
 
 // Steps along one side of the sketch, as you would with a ruler. All are in nanometers.
@@ -248,12 +277,14 @@ fn distance_error(corners: [F64], end: Listed) -> F64 {
   (distance(solve(corners), from) - end.distance).abs()
 }
 
-// The job's corners as a tape gives them, off by these percentages of the tolerance.
 fn Job.length_options(self, errors: [Percent]) -> Text {
-  corners = @true_corners([0; 8])
+  length_options(@true_corners([0; 8]), float(typed(@tolerance.0, @tolerance.1)), errors)
+}
 
+// The corners as a tape gives them, off by these percentages of the tolerance.
+fn length_options(corners: [F64], tolerance: F64, errors: [Percent]) -> Text {
   // This leaves room to round each length to a nanometer.
-  reach = float(typed(@tolerance.0, @tolerance.1)) - 0.000001
+  reach = tolerance - 0.000001
   tapes = [
     ("top", 0, 2),
     ("right", 2, 4),
@@ -341,4 +372,35 @@ test "a row is at the same place from either end, and the columns don't change" 
       expect (float(down[cell]) + float(up_rows[row][cell]) - length).abs() <= 0.1 + float_error
     }
   }
+}
+
+type Arm = Int where 300 <= it <= 9000
+type Degrees = Int where 5 <= it <= 175
+
+// A convex wall of any shape: how far each corner is from where the diagonals cross, and the angle
+// at which they do.
+data Wall { arms: [Arm; 4], crossing: Degrees }
+
+fn Wall.corners(self) -> List<F64> {
+  List.filled_by(8, at => {
+    heading = F64([0, @crossing, 180, 180 + @crossing][at / 2]).to_radians()
+    F64(@arms[at / 2]) * if at % 2 == 0 { heading.cos() } else { heading.sin() }
+  })
+}
+
+test "on a wall of any shape, just the unchecked lengths get a warning" (
+  wall: Wall,
+  tolerance: Millimeters,
+  errors: [Percent; 6],
+) with scenarios {
+  arguments = "--sketch 400x300 --spacing 400 --tolerance {tolerance} "
+    + length_options(wall.corners(), F64(tolerance), errors)
+  scenarios.run(main.main, autostart: false, () => {
+    run = run_command(arguments)
+    if run.exit_code == 0 {
+      expect run.stderr == length_warnings(arguments)
+    } else {
+      expect run.exit_code == 1 and run.stderr.lines().size == 1
+    }
+  })
 }
