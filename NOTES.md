@@ -20,6 +20,10 @@ None.
 9. Along an edge the distances never decrease as they're listed, and run from 0 to its measured length,
    rounded.
 10. A row is at the same place on the wall whichever end I measure from, apart from rounding.
+11. I get a warning exactly when its rule calls for one. It's a line on standard error, after the whole
+    table or list. It only comes with exit code 0, and never changes that, even if it can't be written.
+12. A length gets a warning if the same command would also get a list with that one longer, or shorter,
+    by exactly 20 times the tolerance. At a tolerance of 0, none does.
 
 ## Other rules
 - A number that needs more than six decimal places, or is beyond about 9.2e12 mm, is refused and never
@@ -35,6 +39,7 @@ None.
 - At a tolerance of 0, a distance's bound is 0.0 if the distance is exact, and otherwise 0.1.
 - Lengths have to pass each check at all four corners before the next check is made. A refusal names the
   first corner that fails, in the order top-left, top-right, bottom-right, bottom-left.
+- In rule 12, a change that leaves a length at 0 or less, or too large to read, doesn't get a list.
 - A bound of 1000 mm or more may stick out to the right of its column, whose width is set before the
   marks are worked out. In the edge list, that can only happen after the first 1,000 columns or rows
   that are listed.

@@ -92,6 +92,28 @@ pub fn Lengths.along(self, edge: Edge) -> Positive {
   }
 }
 
+pub fn Lengths.at(self, tape: Tape) -> Positive {
+  match tape {
+    :top => @top
+    :right => @right
+    :bottom => @bottom
+    :left => @left
+    :rising => @rising
+    :falling => @falling
+  }
+}
+
+pub fn Lengths.replacing(self, tape: Tape, length: Positive) -> Lengths {
+  match tape {
+    :top => Lengths { ..self, top: length }
+    :right => Lengths { ..self, right: length }
+    :bottom => Lengths { ..self, bottom: length }
+    :left => Lengths { ..self, left: length }
+    :rising => Lengths { ..self, rising: length }
+    :falling => Lengths { ..self, falling: length }
+  }
+}
+
 pub fn Sketch.contains(self, point: Point) -> Bool {
   0 <= point.x <= @width and 0 <= point.y <= @height
 }

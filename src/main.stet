@@ -283,7 +283,9 @@ fn run_with_lengths(options: Options, lengths: Lengths) -> u8 {
     return refuse(edge_report.explanation(problem))
   }
 
-  list_edges(options, edges.from_lengths(wall))
+  exit_code = list_edges(options, edges.from_lengths(wall))
+  if exit_code == 0 { warnings.warn_of_lengths(wall) }
+  exit_code
 }
 
 fn list_edges(options: Options, rulers: Edges) -> u8 {

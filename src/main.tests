@@ -673,3 +673,36 @@ test "lengths that are refused get no warning" with scenarios {
     expect run.stderr.lines().size == 1
   })
 }
+
+// With 20 mm less on the left of the first, or 20 mm more on that of the second, only the rectangle
+// of 1200 by 500 fits.
+test "a length is tried at exactly 20 times the tolerance, both ways" with scenarios {
+  options = "--sketch 400x300 --spacing 400 --tolerance 1"
+  with_tool(() => {
+    expect taped_mural(options, "1199 499 1199 519 1301 1301").stderr == tape_twice(["--left"])
+    expect taped_mural(options, "1199 499 1199 518.999999 1301 1301").stderr == ""
+    expect taped_mural(options, "1201 501 1201 481 1299 1299").stderr
+      == tape_twice(["--right", "--left"])
+    expect taped_mural(options, "1201 501 1201 481.000001 1299 1299").stderr
+      == tape_twice(["--right"])
+  })
+}
+
+// Both walls have the same shape, which also passes with a longer bottom, but not a shorter one.
+test "a length that would be too large to read doesn't count as getting a list" with scenarios {
+  options = "--sketch 400x300 --spacing 400 --tolerance"
+  with_tool(() => {
+    small = taped_mural("{options} 1", "1000 5090 9223 5090 5927 5932")
+    huge = taped_mural("{options} 1e9", "1000e9 5090e9 9223e9 5090e9 5927e9 5932e9")
+    expect small.stderr == tape_twice(["--bottom"])
+    expect huge.exit_code == 0 and huge.stderr == ""
+  })
+}
+
+test "a length that can't be that much shorter is still tried longer" with scenarios {
+  with_tool(() => {
+    options = "--sketch 400x300 --spacing 400 --tolerance 5"
+    run = taped_mural(options, "20000 100 20000 100 20000 20000")
+    expect run.exit_code == 0 and run.stderr == tape_twice(["--right", "--left"])
+  })
+}

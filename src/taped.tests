@@ -77,7 +77,7 @@ test "the exact lengths of a flat outline disagree if it crosses itself or caves
   }
 }
 
-// README.md warns of this.
+// That side gets a warning.
 test "a misread short side of a long wall can still agree" {
   expect problem([20_000, 2100, 20_000, 2000, 20_100, 20_100], 5) is none
 }

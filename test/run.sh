@@ -113,5 +113,43 @@ expect_text out '1000000000000  1000000.000000      0.0    0.0       0.0    0.0'
 test "$(cat code)" -eq 141
 test ! -s err
 
+with_joined_errors() { "$@" 2>&1; }
+with_closed_errors() { "$@" 2>&-; }
+with_full_errors() { "$@" 2> /dev/full; }
+
+# Descriptor 4 is a pipe whose reader has gone.
+mkfifo pipe
+exec 3<> pipe 4> pipe 3<&-
+with_unread_errors() { "$@" 2>&4; }
+with_unread_output() { "$@" >&4; }
+
+# Takes a word of the warning, and then a command that gets it.
+expect_warning() {
+  word=$1
+  shift
+  expect_exit 0 "$@"
+  expect_text err "$word"
+  cp out whole
+  cat out err > in_order
+  expect_exit 0 with_joined_errors "$@"
+  cmp out in_order
+
+  # A warning that can't be written changes nothing else.
+  for loss in with_closed_errors with_full_errors with_unread_errors; do
+    if [ "$loss" = with_full_errors ] && [ ! -c /dev/full ]; then continue; fi
+    expect_exit 0 "$loss" "$@"
+    cmp out whole
+  done
+
+  # Output that's lost gets no warning.
+  expect_exit 3 with_closed_output "$@"
+  test "$(grep -cF -- "$word" err)" -eq 0
+  expect_exit 141 with_unread_output "$@"
+  test ! -s err
+}
+
+expect_warning twice "$PROGRAM" --sketch 400x300 --spacing 1 --tolerance 5 \
+  --top 20000 --right 2000 --bottom 20000 --left 2200 --rising 20100 --falling 20100
+
 expect_exit 0 "$PROGRAM" --help
 expect_text out usage
