@@ -706,3 +706,85 @@ test "a length that can't be that much shorter is still tried longer" with scena
     expect run.exit_code == 0 and run.stderr == tape_twice(["--right", "--left"])
   })
 }
+
+const mirror_warning = "mural: the left corners have the larger x: if x runs to the right, the mural will be mirrored or upside down\n"
+
+test "mirrored corners keep their marks, with a warning" with scenarios {
+  expected = """
+    All lengths are in millimeters. Each true mark is within its bound of the one listed.
+
+    row  column  sketch x  sketch y  wall x  wall y  bound
+      0       0         0         0  4120.0  3080.0    4.3
+      0       1       200         0  2056.6  3014.3    7.3
+      0       2       400         0    40.0  2950.0    4.3
+
+      1       0         0       200  4029.3  1051.1    5.2
+      1       1       200       200  1998.5  1009.3    7.1
+      1       2       400       200    13.1   968.4    5.1
+
+      2       0         0       300  3985.0    60.0    4.3
+      2       1       200       300  1970.1    29.7    7.1
+      2       2       400       300     0.0     0.0    4.3
+
+    The largest bound is 7.3 mm.
+
+    """
+  with_tool(() => {
+    options = "--sketch 400x300 --spacing 200 --tolerance 3"
+    run = mural(options, "4120,3080 40,2950 0,0 3985,60")
+    expect run == CommandResult { stdout: expected, stderr: mirror_warning }
+  })
+}
+
+test "mirrored corners keep their edge list, with a warning" with scenarios {
+  expected = """
+    All lengths are in millimeters. Each true distance is within its bound of the one listed.
+
+    column  sketch x  along top  bound  along bottom  bound
+         0         0        0.0    0.0           0.0    0.0
+         1       200     2064.5    0.1        2015.1    0.1
+         2       400     4082.1    0.1        3985.5    0.1
+
+    row  sketch y  down left  bound  down right  bound
+      0         0        0.0    0.0         0.0    0.0
+      1       200     2031.0    0.1      1981.7    0.1
+      2       300     3023.0    0.1      2950.3    0.1
+
+    The largest bound is 0.1 mm.
+
+    """
+  with_tool(() => {
+    options = "--sketch 400x300 --spacing 200 --tolerance 0 --edges"
+    run = mural(options, "4120,3080 40,2950 0,0 3985,60")
+    expect run == CommandResult { stdout: expected, stderr: mirror_warning }
+  })
+}
+
+test "one left corner with the larger x gets no warning" with scenarios {
+  expected = """
+    All lengths are in millimeters. Each true mark is within its bound of the one listed.
+
+    row  column  sketch x  sketch y  wall x  wall y  bound
+      0       0         0         0  3010.0  4000.0    4.3
+      0       1       400         0  3000.0     0.0    4.3
+
+      1       0         0       300     0.0  4000.0    4.3
+      1       1       400       300     0.0     0.0    4.3
+
+    The largest bound is 4.3 mm.
+
+    """
+  with_tool(() => {
+    options = "--sketch 400x300 --spacing 400 --tolerance 3"
+    run = mural(options, "3010,4000 3000,0 0,0 0,4000")
+    expect run == CommandResult { stdout: expected }
+  })
+}
+
+test "both left corners need the larger x as measured, by however little" with scenarios {
+  with_tool(() => {
+    expect mural(sizes, "3000.000001,4000 3000,0 0,0 0.000001,4000").stderr == mirror_warning
+    expect mural(sizes, "3000,4000 3000,0 0,0 0.000001,4000").stderr == ""
+    expect mural(sizes, "3000.000001,4000 3000,0 0,0 0,4000").stderr == ""
+  })
+}
