@@ -131,6 +131,7 @@ fn main() -> u8 {
   claim every run(_) returned code { result == code }
   claim run.calls.size + print_help.calls.size <= 1
   claim never uses Stdout except [cli.read, cli.report, print_help, run]
+  claim never uses Stderr except [cli.report, run]
 
   // Whatever is printed, the exit code says whether it was lost. `Console` can't tell its caller.
   claim Console.print never called and Console.line never called
@@ -185,6 +186,7 @@ fn run(options: Options) -> u8 {
 
   claim run_with_corners.calls.size + run_with_lengths.calls.size <= 1
   claim never uses Stdout except [cli.report, run_with_corners, run_with_lengths]
+  claim never uses Stderr except [cli.report, run_with_corners, run_with_lengths]
 
   // The exit code says whether all of the output was written.
   claim (result is 3 | 141) == (io.write_stdout failed _)
@@ -238,6 +240,13 @@ fn run_with_corners(options: Options, corners: Quad) -> u8 {
     }
   }
 
+  // There's a warning just when both left corners have the larger x, and only once the whole table
+  // or list has been written.
+  claim (warnings.warn_of_mirror called)
+    == (result == 0 and shape.top_left.x > shape.top_right.x and shape.bottom_left.x > shape.bottom_right.x)
+  claim warnings.warn_of_unchecked never called
+  claim before io.write_stdout(_) { io.print_error never called }
+
   wall = Outline(corners, options.tolerance) catch problem {
     return refuse(report.explanation(problem))
   }
@@ -277,6 +286,7 @@ fn run_with_lengths(options: Options, lengths: Lengths) -> u8 {
       == (result == 0 and warnings.is_unchecked(tapes_of(lengths), options.tolerance.units, tape))
   }
 
+  claim warnings.warn_of_mirror never called
   claim before io.write_stdout(_) { io.print_error never called }
 
   wall = TapedOutline(lengths, options.tolerance) catch problem {

@@ -114,7 +114,8 @@ fn Job.output(self, measurements: Str) -> Text {
   var run = CommandResult {}
   scenarios.run(main.main, autostart: false, () => {
     run = run_command(arguments)
-    expect run.exit_code == 0 and run.stderr == length_warnings(arguments)
+    expect run.exit_code == 0
+      and run.stderr == corner_warning(arguments) + length_warnings(arguments)
   })
 
   run.stdout
@@ -123,6 +124,17 @@ fn Job.output(self, measurements: Str) -> Text {
 fn value_of(arguments: Str, option: Str) -> Text? {
   words = arguments.words().list()
   words[try words.find(option) + 1]
+}
+
+fn corner_warning(arguments: Str) -> Text {
+  for level in ["top", "bottom"] {
+    left = value_of(arguments, "--{level}-left") else return ""
+    right = value_of(arguments, "--{level}-right") else return ""
+    if float(left.cut(',').0) <= float(right.cut(',').0) { return "" }
+  }
+
+  "mural: the left corners have the larger x: if x runs to the right, the mural will be mirrored "
+    + "or upside down\n"
 }
 
 // Runs the same command again, with each length longer and shorter by 20 times the tolerance.

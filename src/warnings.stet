@@ -60,3 +60,10 @@ fn passes_if_off(outline: TapedOutline, tape: Tape, tolerances: Int) -> Bool {
 pub fn warn_of_unchecked(tape: Tape) {
   io.print_error("mural: tape --{tape.name} twice: the other lengths hardly check it")
 }
+
+pub fn warn_of_mirror() {
+  io.print_error(
+    "mural: the left corners have the larger x: if x runs to the right, the mural will be "
+      + "mirrored or upside down"
+  )
+}
