@@ -24,6 +24,8 @@ None.
     table or list. It only comes with exit code 0, and never changes that, even if it can't be written.
 12. A length gets a warning if the same command would also get a list with that one longer, or shorter,
     by exactly 20 times the tolerance. At a tolerance of 0, none does.
+13. Corners get a warning if, as measured, the top-left's x is greater than the top-right's, and the
+    bottom-left's is greater than the bottom-right's.
 
 ## Other rules
 - A number that needs more than six decimal places, or is beyond about 9.2e12 mm, is refused and never

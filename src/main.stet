@@ -243,7 +243,9 @@ fn run_with_corners(options: Options, corners: Quad) -> u8 {
   // There's a warning just when both left corners have the larger x, and only once the whole table
   // or list has been written.
   claim (warnings.warn_of_mirror called)
-    == (result == 0 and shape.top_left.x > shape.top_right.x and shape.bottom_left.x > shape.bottom_right.x)
+    == (result == 0
+      and shape.top_left.x > shape.top_right.x
+      and shape.bottom_left.x > shape.bottom_right.x)
   claim warnings.warn_of_unchecked never called
   claim before io.write_stdout(_) { io.print_error never called }
 
@@ -251,10 +253,15 @@ fn run_with_corners(options: Options, corners: Quad) -> u8 {
     return refuse(report.explanation(problem))
   }
 
-  if options.edges { return list_edges(options, edges.from_corners(wall)) }
+  if options.edges {
+    exit_code = list_edges(options, edges.from_corners(wall))
+    if exit_code != 0 { return exit_code }
+  } else {
+    marks = Projection(options.sketch, wall)
+    report.print_marks(marks, options.spacing) catch e { return report_lost_output(e) }
+  }
 
-  marks = Projection(options.sketch, wall)
-  report.print_marks(marks, options.spacing) catch e { return report_lost_output(e) }
+  if warnings.looks_mirrored(corners) { warnings.warn_of_mirror() }
 
   0
 }

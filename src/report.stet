@@ -10,6 +10,7 @@ import ./projection { Projection, Tenths }
 // less time than a mark, so there's no buffer.
 pub fn print_marks(projection: Projection, spacing: Positive) {
   claim never panics except ["deep recursion"]
+  claim fails == (io.write_stdout failed _)
   claim if succeeds {
     io.printed() == listing.whole_text(projection, spacing, column_widths(projection, spacing))
   }
@@ -42,6 +43,7 @@ fn print_row(projection: Projection, spacing: Positive, widths: [Int], row: Int)
   spec count = listing.line_count(projection.sketch.width, spacing)
   proved require 0 <= row < listing.line_count(projection.sketch.height, spacing), widths.size == 7
   claim never panics except ["deep recursion"]
+  claim fails == (io.write_stdout failed _)
   claim if succeeds {
     io.printed() == listing.row_text(projection, spacing, widths, row, count)
   }

@@ -1,7 +1,7 @@
 // Warns of slips that can pass the checks.
 import io
 import ./edge_ideal { Tapes, tapes_of }
-import ./geometry { Length, Positive, Tape }
+import ./geometry { Length, Positive, Quad, Tape }
 import ./taped { TapedOutline }
 
 // The other lengths should notice if one is off by this many times the tolerance.
@@ -59,6 +59,11 @@ fn passes_if_off(outline: TapedOutline, tape: Tape, tolerances: Int) -> Bool {
 
 pub fn warn_of_unchecked(tape: Tape) {
   io.print_error("mural: tape --{tape.name} twice: the other lengths hardly check it")
+}
+
+pub fn looks_mirrored(corners: Quad) -> Bool {
+  corners.top_left.x.compare(corners.top_right.x) > 0
+    and corners.bottom_left.x.compare(corners.bottom_right.x) > 0
 }
 
 pub fn warn_of_mirror() {

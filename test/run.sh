@@ -151,5 +151,13 @@ expect_warning() {
 expect_warning twice "$PROGRAM" --sketch 400x300 --spacing 1 --tolerance 5 \
   --top 20000 --right 2000 --bottom 20000 --left 2200 --rising 20100 --falling 20100
 
+print_mirrored() {
+  "$PROGRAM" --sketch 400x300 --spacing 50 --tolerance 3 "$@" \
+    --top-left 4120,3080 --top-right 40,2950 --bottom-right 0,0 --bottom-left 3985,60
+}
+
+expect_warning mirrored print_mirrored
+expect_warning mirrored print_mirrored --edges
+
 expect_exit 0 "$PROGRAM" --help
 expect_text out usage
