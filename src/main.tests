@@ -788,3 +788,27 @@ test "both left corners need the larger x as measured, by however little" with s
     expect mural(sizes, "3000.000001,4000 3000,0 0,0 0,4000").stderr == ""
   })
 }
+
+// The same outline, with each corner named for the one before it.
+fn turned(lengths: Str) -> Text {
+  values = lengths.words().list()
+  [1, 2, 3, 0, 5, 4].map(at => values[at]).join(" ")
+}
+
+table BluntCorner | lengths: Str                    | ceiling: F64 {
+  of_172_degrees  | "2005 2005 2828 2828 2142 4000" | 70.0
+  of_160_degrees  | "2031 2031 2828 2828 2353 4000" | 35.0
+}
+
+test "bounds near a straight corner are under their ceilings, whichever corner it is"
+    with scenarios {
+  wall = each(BluntCorner.all)
+  options = "--sketch 400x300 --spacing 100 --tolerance 3" + each("", " --from-bottom")
+  with_tool(() => {
+    var lengths = Text(wall.lengths)
+    for _ in 0..4 {
+      expect largest_bound(taped_mural(options, lengths)) <= wall.ceiling
+      lengths = turned(lengths)
+    }
+  })
+}
