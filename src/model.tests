@@ -386,7 +386,7 @@ test "a row is at the same place from either end, and the columns don't change" 
   }
 }
 
-type Arm = Int where 300 <= it <= 9000
+type Arm = Int where 150 <= it <= 9000
 type Degrees = Int where 5 <= it <= 175
 
 // A convex wall of any shape: how far each corner is from where the diagonals cross, and the angle
@@ -415,4 +415,95 @@ test "on a wall of any shape, just the unchecked lengths get a warning" (
       expect run.exit_code == 1 and run.stderr.lines().size == 1
     }
   })
+}
+
+// The outline that has all of these lengths but the rising one.
+fn hinged(lengths: [F64]) -> List<F64> {
+  [top, right, bottom, left, _, falling] = lengths else panic("there are six lengths")
+  upper_x = (top * top + falling * falling - right * right) / (2.0 * falling)
+  lower_x = (left * left + falling * falling - bottom * bottom) / (2.0 * falling)
+  upper_y = (top * top - upper_x * upper_x).sqrt()
+  lower_y = -(left * left - lower_x * lower_x).sqrt()
+  [0.0, 0.0, upper_x, upper_y, falling, 0.0, lower_x, lower_y]
+}
+
+fn has_short_rising(lengths: [F64]) -> Bool {
+  corners = hinged(lengths)
+  lengths[4] < (corners[2] - corners[6]).hypot(corners[3] - corners[7])
+}
+
+// The flat outlines that have five lengths at an end of the tolerance, and the sixth within it.
+fn outlines_at_the_limits(measured: [F64], tolerance: F64) -> List<List<F64>> {
+  var outlines = List<List<F64>>()
+  for bits in 0..64 {
+    ends = List.filled_by(
+      6,
+      at => measured[at] + if (bits >> at) % 2 == 0 { -tolerance } else { tolerance },
+    )
+    for free in 0..6 {
+      if ends[free] > measured[free] { continue }
+
+      var lengths = copy ends, step = tolerance
+      lengths[free] += 2.0 * tolerance
+      starts_short = has_short_rising(ends)
+      if has_short_rising(lengths) == starts_short { continue }
+
+      for _ in 0..40 {
+        lengths[free] += if has_short_rising(lengths) == starts_short { step } else { -step }
+        step /= 2.0
+      }
+
+      outlines.push(hinged(lengths))
+    }
+  }
+
+  outlines
+}
+
+type ShortArm = Int where 150 <= it <= 300
+type LongArm = Int where 1000 <= it <= 2500
+type WideCrossing = Int where 60 <= it <= 120
+type CornerIndex = Int where 0 <= it <= 3
+
+// One corner is close to the diagonal across it, so its angle can be up to 174 degrees.
+data BluntWall { corner: CornerIndex, arm: ShortArm, others: [LongArm; 3], crossing: WideCrossing }
+
+fn BluntWall.corners(self) -> List<F64> {
+  var arms: [Arm; 4] = [@arm; 4]
+  for at, other in @others { arms[(@corner + 1 + at) % 4] = other }
+  Wall { arms, crossing: @crossing }.corners()
+}
+
+test "near a straight corner, the bounds hold, and none is over three times the worst error" (
+  tapings: [(BluntWall, [Percent; 6]); 4],
+) with scenarios {
+  from_bottom = each(false, true)
+  for (wall, errors) in tapings { expect_close_bounds(wall, errors, from_bottom) }
+}
+
+fn expect_close_bounds(wall: BluntWall, errors: [Percent], from_bottom: Bool) {
+  // This only gives the grid and the tolerance.
+  job = Job {
+    width: (120, []),
+    height: (90, []),
+    spacing: (30, []),
+    tolerance: (1, []),
+    skews: [(0, []); 8],
+    is_reversed: [false; 2],
+  }
+
+  lengths = length_options(wall.corners(), 1.0, errors)
+  listed = job.listed_distances(lengths, from_bottom)
+  measured = lengths.words().filter_map(word => word.to_float())
+
+  var worst = 0.0
+  for truth in outlines_at_the_limits(measured, 1.0) + [wall.corners()] {
+    for end in listed {
+      error = distance_error(truth, end)
+      expect error <= end.bound + float_error
+      worst = max(worst, error)
+    }
+  }
+
+  for end in listed { expect end.bound <= 3.0 * worst }
 }
