@@ -42,6 +42,9 @@ None.
 - Lengths have to pass each check at all four corners before the next check is made. A refusal names the
   first corner that fails, in the order top-left, top-right, bottom-right, bottom-left.
 - In rule 12, a change that leaves a length at 0 or less, or too large to read, doesn't get a list.
+- For a sketch of 400x300 with spacing 100 and tolerance 3, no bound is over 70.0 for the lengths 2005,
+  2005, 2828, 2828, 2142, 4000, or over 35.0 for 2031, 2031, 2828, 2828, 2353, 4000. That holds from
+  either end, and whichever corner is the nearly straight one.
 - A bound of 1000 mm or more may stick out to the right of its column, whose width is set before the
   marks are worked out. In the edge list, that can only happen after the first 1,000 columns or rows
   that are listed.

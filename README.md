@@ -126,6 +126,9 @@ program finds limits for each within the tolerance, and the bound reaches the di
 That's cautious, since the length and the areas may not be able to reach their limits together. It takes
 about a second for 80,000 lines.
 
+Near a straight corner, a triangle's own three lengths say little about its area. So the program also
+takes it as the whole area less the opposite triangle, and uses whichever limits are closer.
+
 ## What's proved and what's tested
 The proofs run from the options, once they've been read as numbers, to what's printed and the exit code.
 

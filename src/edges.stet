@@ -3,6 +3,7 @@
 // The perspective mapping weighs a corner by the area of the opposite corner's triangle, as
 // src/homography.stet explains.
 import big { Integer }
+import ./area_limits
 import ./edge_ideal { segment_of, tapes_of }
 import ./geometry { Edge, Quad, Tolerance, Vertex }
 import ./ideal { shape_of, spot_of }
@@ -166,9 +167,26 @@ pub fn from_lengths(outline: TapedOutline) -> Edges {
   }
 }
 
+// Each limit is the closer of two. Those from all four triangles are far closer near a straight
+// corner. But their areas are rounded, so only those from two can give a bound of 0.
+fn taped_ruler(outline: TapedOutline, edge: Edge) -> Ruler {
+  claim tapes.is_ruler_for(result, tapes_of(outline.lengths), outline.tolerance.units, edge)
+
+  wide = ruler_from_two_triangles(outline, edge)
+  start = area_limits.limits_at(outline, edge.start.opposite)
+  end = area_limits.limits_at(outline, edge.end.opposite)
+  least = Span { ..wide.least, start_weight: start.most, end_weight: end.least }
+  most = Span { ..wide.most, start_weight: start.least, end_weight: end.most }
+  Ruler(
+    wide.measured,
+    least: if wide.least.has_lighter_end_than(least) { least } else { wide.least },
+    most: if most.has_lighter_end_than(wide.most) { most } else { wide.most },
+  )
+}
+
 // No length is adjusted to agree with the others. The edge has its own, and the two triangles that
 // weigh its corners have the other five.
-fn taped_ruler(outline: TapedOutline, edge: Edge) -> Ruler {
+fn ruler_from_two_triangles(outline: TapedOutline, edge: Edge) -> Ruler {
   claim tapes.is_ruler_for(result, tapes_of(outline.lengths), outline.tolerance.units, edge)
 
   tolerance = outline.tolerance

@@ -72,7 +72,13 @@ fn squared_ends(length: Positive, tolerance: Tolerance) -> [Integer; 2] {
   [squared(length, -tolerance.units), squared(length, tolerance.units)]
 }
 
-fn smaller(a: Integer, b: Integer) -> Integer {
+pub fn larger(a: Integer, b: Integer) -> Integer {
+  claim result.value() == max(a.value(), b.value())
+
+  if a.compare(b) >= 0 { a } else { b }
+}
+
+pub fn smaller(a: Integer, b: Integer) -> Integer {
   claim result.value() == min(a.value(), b.value())
 
   if a.compare(b) <= 0 { a } else { b }

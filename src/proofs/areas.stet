@@ -56,6 +56,7 @@ pub proof fn areas_are_positive(trio: Trio, tolerance: Int) {
   claim trio.heron() > 0,
     limits_of(trio, tolerance).least() > 0,
     limits_of(trio, tolerance).most() > 0
+  claim limits_of(trio, tolerance).least() <= limits_of(trio, tolerance).most()
 
   t = tolerance
   triangle_has_area(trio.a - t, trio.b - t, trio.c - t)

@@ -13,17 +13,63 @@ pub spec fn are_weights(own_weight: Int, other_weight: Int, own: Int, other: Int
   own_weight == own and is_floor_sqrt(other_weight, own * other)
 }
 
+// A convex outline, counted in units of 1/scale of a nanometer.
+pub spec data Truth { shape: Shape, winding: Int, scale: Int }
+
+pub spec fn Truth.fits(self, tapes: Tapes, tolerance: Int) -> Bool {
+  opaque
+  @shape.winds(@winding) and tapes.fit(@shape, @scale, tolerance)
+}
+
+// Four times the area of the corner's triangle.
+pub spec fn Truth.area_at(self, corner: Corner) -> Int {
+  opaque
+  2 * @winding * @shape.turn(corner)
+}
+
+pub spec fn area_is_at_least(limit: Int, tapes: Tapes, tolerance: Int, corner: Corner) -> Bool {
+  every truth: Truth {
+    if truth.fits(tapes, tolerance) { limit * square_of(truth.scale) <= truth.area_at(corner) }
+  }
+}
+
+pub spec fn area_is_at_most(limit: Int, tapes: Tapes, tolerance: Int, corner: Corner) -> Bool {
+  every truth: Truth {
+    if truth.fits(tapes, tolerance) { truth.area_at(corner) <= limit * square_of(truth.scale) }
+  }
+}
+
+// The two weights come from the most area at `heavy` and the least at `light`, in one of two ways.
+pub spec fn are_limits(
+  heavy_weight: Int,
+  light_weight: Int,
+  tapes: Tapes,
+  tolerance: Int,
+  heavy: Corner,
+  light: Corner,
+) -> Bool {
+  most = limits_of(tapes.trio(heavy), tolerance).most()
+  least = limits_of(tapes.trio(light), tolerance).least()
+  are_weights(heavy_weight, light_weight, most, least)
+    or (area_is_at_most(heavy_weight, tapes, tolerance, heavy)
+      and area_is_at_least(light_weight, tapes, tolerance, light))
+}
+
 pub spec fn is_ruler_for(ruler: Ruler, tapes: Tapes, tolerance: Int, edge: Edge) -> Bool {
   opaque
   (measured, least, most) = (ruler.measured.segment(), ruler.least.segment(), ruler.most.segment())
-  (start, end) = (tapes.trio(edge.start.opposite), tapes.trio(edge.end.opposite))
-  (starts, ends) = (limits_of(start, tolerance), limits_of(end, tolerance))
+  (start, end) = (edge.start.opposite, edge.end.opposite)
   measured.squared_length == square_of(tapes.along(edge))
     and least.squared_length == square_of(tapes.along(edge) - tolerance)
     and most.squared_length == square_of(tapes.along(edge) + tolerance)
-    and are_weights(measured.start_weight, measured.end_weight, start.heron(), end.heron())
-    and are_weights(least.start_weight, least.end_weight, starts.most(), ends.least())
-    and are_weights(most.end_weight, most.start_weight, ends.most(), starts.least())
+    and are_weights(
+      measured.start_weight,
+      measured.end_weight,
+      tapes.trio(start).heron(),
+      tapes.trio(end).heron(),
+    )
+    and are_limits(least.start_weight, least.end_weight, tapes, tolerance, start, end)
+    and are_limits(most.end_weight, most.start_weight, tapes, tolerance, end, start)
 }
 
 pub proof fn square_is_between(squared_length: Int, tape: Int, scale: Int, tolerance: Int) {
@@ -98,6 +144,99 @@ proof fn weights_are_safe(root: Int, most: Int, least: Int, own: Int, other: Int
   products_keep_order(root * root, most * least, 4 * (own * own), most * factor)
 }
 
+proof fn true_area_is_between(
+  least: Int,
+  most: Int,
+  tapes: Tapes,
+  tolerance: Int,
+  corner: Corner,
+  truth: Truth,
+) {
+  spec limits = limits_of(tapes.trio(corner), tolerance)
+  spec unit = square_of(truth.scale)
+
+  require tolerance >= 0, tapes.trio(corner).is_firm(tolerance), truth.fits(tapes, tolerance)
+  require most >= 0, least * least <= limits.least(), limits.most() <= most * most
+
+  claim least * unit <= truth.area_at(corner) <= most * unit
+
+  turn_is_between(tapes, tolerance, truth.shape, truth.scale, corner)
+  prove truth.area_at(corner) > 0
+  prove square_of(truth.area_at(corner)) == 4 * square_of(truth.shape.turn(corner))
+  mul_monotonic(least * least, limits.least(), square_of(unit))
+  mul_monotonic(limits.most(), most * most, square_of(unit))
+  roots_keep_order(least * unit, truth.area_at(corner))
+  roots_keep_order(truth.area_at(corner), most * unit)
+}
+
+pub proof fn roots_limit_the_area(
+  least: Int,
+  most: Int,
+  tapes: Tapes,
+  tolerance: Int,
+  corner: Corner,
+) {
+  spec limits = limits_of(tapes.trio(corner), tolerance)
+
+  require tolerance >= 0, tapes.trio(corner).is_firm(tolerance)
+  require is_floor_sqrt(least, limits.least()), is_floor_sqrt(most - 1, limits.most())
+
+  claim 0 < least <= most
+  claim area_is_at_least(least, tapes, tolerance, corner)
+  claim area_is_at_most(most, tapes, tolerance, corner)
+
+  areas_are_positive(tapes.trio(corner), tolerance)
+  roots_keep_order(least, most)
+  prove every truth: Truth {
+    if truth.fits(tapes, tolerance) {
+      least * square_of(truth.scale) <= truth.area_at(corner) <= most * square_of(truth.scale)
+    }
+  } by {
+    true_area_is_between(least, most, tapes, tolerance, corner, truth)
+  }
+}
+
+// Either diagonal cuts the outline in two.
+pub proof fn opposite_areas_add_up(corner: Corner) {
+  claim every truth: Truth {
+    truth.area_at(corner) + truth.area_at(corner.opposite)
+      == truth.area_at(corner.previous) + truth.area_at(corner.next)
+  }
+}
+
+proof fn limits_are_safe(
+  heavy_weight: Int,
+  light_weight: Int,
+  tapes: Tapes,
+  tolerance: Int,
+  heavy: Corner,
+  light: Corner,
+  truth: Truth,
+) {
+  spec own = max(truth.shape.turn(heavy), -truth.shape.turn(heavy))
+  spec other = max(truth.shape.turn(light), -truth.shape.turn(light))
+
+  require tolerance >= 0, tapes.are_firm(tolerance), truth.fits(tapes, tolerance)
+  require heavy_weight > 0, light_weight > 0
+  require are_limits(heavy_weight, light_weight, tapes, tolerance, heavy, light)
+
+  claim light_weight * own <= other * heavy_weight
+
+  most = limits_of(tapes.trio(heavy), tolerance).most()
+  least = limits_of(tapes.trio(light), tolerance).least()
+  prove truth.scale > 0, own > 0, other > 0
+  if are_weights(heavy_weight, light_weight, most, least) {
+    turn_is_between(tapes, tolerance, truth.shape, truth.scale, heavy)
+    turn_is_between(tapes, tolerance, truth.shape, truth.scale, light)
+    weights_are_safe(light_weight, most, least, own, other, square_of(truth.scale * truth.scale))
+  } else {
+    unit = square_of(truth.scale)
+    prove truth.area_at(heavy) == 2 * own, truth.area_at(light) == 2 * other
+    mul_monotonic(2 * own, heavy_weight * unit, light_weight)
+    mul_monotonic(light_weight * unit, 2 * other, heavy_weight)
+  }
+}
+
 pub proof fn roots_keep_order(a: Int, b: Int) {
   require b >= 0, a * a <= b * b
   claim -b <= a <= b
@@ -127,30 +266,12 @@ pub proof fn ruler_covers_the_truth(
   claim is_inside(scaled(least, scale), segment), is_inside(segment, scaled(most, scale))
 
   (start, end) = (edge.start.opposite, edge.end.opposite)
-  (starts, ends) = (limits_of(tapes.trio(start), tolerance), limits_of(tapes.trio(end), tolerance))
-  factor = square_of(scale * scale)
-  prove segment.has_weights(), factor > 0
-  prove square_of(segment.start_weight) == square_of(truth.turn(start))
-  prove square_of(segment.end_weight) == square_of(truth.turn(end))
+  fitted = Truth { shape: truth, winding, scale }
+  prove segment.has_weights()
+  edge_is_taped(tapes, tolerance, truth, scale, edge)
   square_is_between(segment.squared_length, tapes.along(edge), scale, tolerance)
-  turn_is_between(tapes, tolerance, truth, scale, start)
-  turn_is_between(tapes, tolerance, truth, scale, end)
-  weights_are_safe(
-    least.end_weight,
-    starts.most(),
-    ends.least(),
-    segment.start_weight,
-    segment.end_weight,
-    factor,
-  )
-  weights_are_safe(
-    most.start_weight,
-    ends.most(),
-    starts.least(),
-    segment.end_weight,
-    segment.start_weight,
-    factor,
-  )
+  limits_are_safe(least.start_weight, least.end_weight, tapes, tolerance, start, end, fitted)
+  limits_are_safe(most.end_weight, most.start_weight, tapes, tolerance, end, start, fitted)
 }
 
 proof fn exact_lengths_give_the_turn(tapes: Tapes, shape: Shape, corner: Corner) {
