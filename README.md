@@ -40,6 +40,11 @@ prints:
 - `--tolerance` is how far off each corner's x and each corner's y may be.
 - `bound` is a straight-line distance from the listed position. It takes the wall to be flat, and
   doesn't cover the error of your own tape as you chalk the mark.
+- **Nothing checks the corners against each other.** A mistyped or misread corner just makes another
+  wall, and the bounds don't cover that. Type 4210 for 4120 above, and a mark moves by 67.5 mm, with a
+  bound of 6.5. So tape the four edges, and compare them with the full lengths that `--edges` lists, in
+  the last line of its columns and of its rows. With that slip, the top is listed as 4172.0, and tapes
+  as 4082.
 
 It exits with 1 if the outline is refused, 2 for a wrong option, and 3 if the output couldn't be written.
 If a pipe's reader stops early, as `head` does, it ends quietly with 141.

@@ -812,3 +812,13 @@ test "bounds near a straight corner are under their ceilings, whichever corner i
     }
   })
 }
+
+// README.md gives this example.
+test "a mistyped corner gets no warning, but shows in the edge's full length" with scenarios {
+  with_tool(() => {
+    for (corners, top) in [(Text(skewed), "4082.1"), (skewed.replace("4120", "4210"), "4172.0")] {
+      run = mural("{tape_sizes} --edges", corners)
+      expect run.stdout.lines()[6].words().list()[2] == top and run.stderr == ""
+    }
+  })
+}
