@@ -35,7 +35,8 @@ prints:
 - All lengths are in millimeters, with up to six decimal places.
 - Each corner is X,Y from any one origin, along a level x and a plumb y. y may point up or down. The
   marks use the same origin and axes.
-- Check each corner's name. Swapped names can mirror or turn the mural, with no warning.
+- Check each corner's name. Swapped names can mirror or turn the mural, and only some swaps get a
+  [warning](#warnings).
 - `--spacing` is measured on the sketch, from its top left. The right and bottom edges are always lines.
 - `--tolerance` is how far off each corner's x and each corner's y may be.
 - `bound` is a straight-line distance from the listed position. It takes the wall to be flat, and
@@ -82,7 +83,7 @@ right edges, from their top corners. Then snap a line between each pair of marks
 - `bound` is along the true edge, from its true corner. It takes the outline to be flat and convex.
 - **Tape a long wall's short sides twice.** The diagonals hardly depend on them, so the check that the
   lengths agree can miss a misread one, and the bounds don't cover that. On a wall of 20 by 2 m, at a
-  tolerance of 5 mm, a side that's read as 2100 is accepted.
+  tolerance of 5 mm, a side that's read as 2100 is accepted, with a [warning](#warnings).
 
 ### Working up from the ground
 Add `--from-bottom` to measure the rows up the left and right edges, from their bottom corners. The rows
@@ -106,6 +107,27 @@ Each edge keeps its own measured length, and the other five decide how it's divi
 triangles at the two corners across from it, and the mapping only needs the ratio of those two areas.
 So the top edge is divided by the triangles at the bottom corners, as they were measured, and likewise
 for the other three. Every edge runs from 0 to just what your tape said, rounded.
+
+## Warnings
+Two kinds of slip that pass the checks can get a warning. Each warning is one line on standard error,
+after the whole table or list. It only comes with exit code 0, and doesn't change that code, even if it
+can't be written.
+
+    mural: tape --left twice: the other lengths hardly check it
+
+The same command would also get a list with that one length longer by exactly 20 times the tolerance, or
+with it shorter by that much. It may well be right, but if you misread it, the other five might not show
+that, so tape it again. Each such length gets a line, in the order top, right, bottom, left, rising,
+falling. At a tolerance of 0, none does.
+
+    mural: the left corners have the larger x: if x runs to the right, the mural will be mirrored or upside down
+
+As measured, the top-left's x is greater than the top-right's, and the bottom-left's is greater than the
+bottom-right's. If your x runs leftward, that's as it should be. Otherwise check the corners' names. It
+comes with or without `--edges`.
+
+**Getting no warning doesn't vouch for your measurements.** A mistyped corner, a misread length, two
+swapped lengths or a wall that isn't flat can all pass without one.
 
 ## Refused outlines
 Corners get an explanation and no marks or list if their outline crosses itself, caves inward or is
@@ -138,8 +160,8 @@ takes it as the whole area less the opposite triangle, and uses whichever limits
 The proofs run from the options, once they've been read as numbers, to what's printed and the exit code.
 
 They take the wall to be flat, and a bound only holds if your measurements are within the tolerance.
-Getting marks or a list doesn't show that either is so. A misread length, two swapped lengths or a wall
-that isn't flat can all pass the checks.
+Getting marks or a list doesn't show that either is so. A mistyped corner, a misread length, two swapped
+lengths or a wall that isn't flat can all pass the checks.
 
 They cover true corners whose x and y are fractions, however fine. That leaves out irrational ones, such
 as the square root of 2.
@@ -185,6 +207,10 @@ Proved, for [refusals](#refused-outlines) and exit codes:
   and nothing after reading the options crashes or quits early. That doesn't cover running out of memory
   or stack, or the system crashing or hanging as it writes.
 
+Proved, for [warnings](#warnings):
+- **You get a warning exactly when its rule calls for one,** and the exit code is 0.
+- **Warnings come last.** None of the table or the list is written after one.
+
 Only tested:
 - That lengths which no flat, convex outline fits never get a list. src/hinge.stet says why that check is
   exact.
@@ -193,7 +219,9 @@ Only tested:
 - How small the edge list's bounds are, and that at a tolerance of 0 they're 0.0 for an exact distance
   and otherwise 0.1.
 - Reading the options: which text becomes which number, and what else is refused with exit code 2.
-- Which message is given, which corner or option it names, and its wording.
+- Which message a refusal gives, which corner or option it names, and its wording.
+- The warnings' wording, that each is given once and in order, and that the exit code is still 0 if
+  standard error is closed or full.
 - What the help says, and that all of it is printed.
 - That the columns line up. A bound of 1000 mm or more may stick out in the table, or after the edge
   list's first 1,000 columns or rows.

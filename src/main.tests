@@ -822,3 +822,15 @@ test "a mistyped corner gets no warning, but shows in the edge's full length" wi
     }
   })
 }
+
+test "README.md's examples get no warning" with scenarios {
+  lengths = "4082 3023 3985 2950 5144 4890"
+  with_tool(() => {
+    runs = [
+      mural(tape_sizes, skewed),
+      taped_mural(tape_sizes, lengths),
+      taped_mural("{tape_sizes} --from-bottom", lengths),
+    ]
+    for run in runs { expect run.exit_code == 0 and run.stderr == "" }
+  })
+}
