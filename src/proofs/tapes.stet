@@ -163,8 +163,6 @@ proof fn true_area_is_between(
   turn_is_between(tapes, tolerance, truth.shape, truth.scale, corner)
   prove truth.area_at(corner) > 0
   prove square_of(truth.area_at(corner)) == 4 * square_of(truth.shape.turn(corner))
-  mul_monotonic(least * least, limits.least(), square_of(unit))
-  mul_monotonic(limits.most(), most * most, square_of(unit))
   roots_keep_order(least * unit, truth.area_at(corner))
   roots_keep_order(truth.area_at(corner), most * unit)
 }
@@ -186,7 +184,6 @@ pub proof fn roots_limit_the_area(
   claim area_is_at_most(most, tapes, tolerance, corner)
 
   areas_are_positive(tapes.trio(corner), tolerance)
-  roots_keep_order(least, most)
   prove every truth: Truth {
     if truth.fits(tapes, tolerance) {
       least * square_of(truth.scale) <= truth.area_at(corner) <= most * square_of(truth.scale)
@@ -233,7 +230,7 @@ proof fn limits_are_safe(
     unit = square_of(truth.scale)
     prove truth.area_at(heavy) == 2 * own, truth.area_at(light) == 2 * other
     mul_monotonic(2 * own, heavy_weight * unit, light_weight)
-    mul_monotonic(light_weight * unit, 2 * other, heavy_weight)
+    mul_monotonic(light_weight * unit, 2 * other, heavy_weight)  // The two meet in the middle.
   }
 }
 
@@ -268,7 +265,6 @@ pub proof fn ruler_covers_the_truth(
   (start, end) = (edge.start.opposite, edge.end.opposite)
   fitted = Truth { shape: truth, winding, scale }
   prove segment.has_weights()
-  edge_is_taped(tapes, tolerance, truth, scale, edge)
   square_is_between(segment.squared_length, tapes.along(edge), scale, tolerance)
   limits_are_safe(least.start_weight, least.end_weight, tapes, tolerance, start, end, fitted)
   limits_are_safe(most.end_weight, most.start_weight, tapes, tolerance, end, start, fitted)
