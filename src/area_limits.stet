@@ -4,13 +4,13 @@
 // diagonal cuts a convex outline in two, so the triangles at a corner and its opposite add up to
 // those at its neighbors. The other three triangles then say much more.
 import big { Integer }
+import ./arithmetic { larger, smaller }
 import ./edge_ideal { tapes_of }
 import ./geometry { Corner }
 import ./proofs/areas
 import ./proofs/tapes
 import ./roots { floor_sqrt }
 import ./taped { TapedOutline, triangle_at }
-import ./triangle { larger, smaller }
 
 // Each is four times an area, in square nanometers.
 pub data AreaLimits { least: Integer, most: Integer }

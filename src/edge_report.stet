@@ -2,10 +2,9 @@
 import io
 import ./edge_listing { Family }
 import ./edges { Edges }
-import ./geometry { Corner, Origin, Positive, Sketch }
+import ./geometry { Corner, Origin, Positive, Sketch, Tenths }
 import ./grid { Lines }
 import ./listing { aligned }
-import ./projection { Tenths }
 import ./report { closing, sketch_text, table_line }
 import ./ruler { Ruler }
 import ./taped { Problem }

@@ -5,7 +5,7 @@
 import big { Integer }
 import ./area_limits
 import ./edge_ideal { segment_of, tapes_of }
-import ./geometry { Edge, Quad, Tolerance, Vertex }
+import ./geometry { Edge, Quad, Tolerance, Vertex, squared }
 import ./ideal { shape_of, spot_of }
 import ./outline { Outline }
 import ./proofs/areas
@@ -15,7 +15,6 @@ import ./proofs/tapes
 import ./roots { floor_sqrt, is_floor_sqrt }
 import ./ruler { Ruler, Span }
 import ./taped { TapedOutline, triangle_at }
-import ./triangle { squared }
 
 pub data Edges { top: Ruler, right: Ruler, bottom: Ruler, left: Ruler }
 

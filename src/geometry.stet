@@ -1,6 +1,7 @@
-// Points and quadrilaterals. All arithmetic is on whole nanometers, in integers of any size, so
-// nothing here rounds or overflows.
+// Lengths, points and quadrilaterals. All arithmetic is on whole nanometers, in integers of any
+// size, so nothing here rounds or overflows.
 import big { Integer }
+import ./arithmetic { square }
 import ./ideal { area, shape_of, spot_of, squared_distance }
 
 // Millimeters. Six places hold a sixty-fourth of an inch exactly, and make a unit one nanometer.
@@ -10,6 +11,11 @@ pub type Positive = Length where it > 0, "has to be more than 0"
 
 // How far off each corner's x and y, or each taped length, may be in either direction.
 pub type Tolerance = Length where it >= 0, "can't be negative"
+
+// Millimeters as they're printed.
+pub type Tenths = Decimal(1)
+
+pub const nanometers_per_tenth = 100_000
 
 // A position as the user gives it.
 pub data Point { x: Length, y: Length }
@@ -112,6 +118,18 @@ pub fn Lengths.replacing(self, tape: Tape, length: Positive) -> Lengths {
     :rising => Lengths { ..self, rising: length }
     :falling => Lengths { ..self, falling: length }
   }
+}
+
+// In nanometers, after the length has changed by that many.
+pub fn changed(length: Positive, change: Int) -> Integer {
+  Integer.from_int(length.units).add_int(change)
+}
+
+pub fn squared(length: Positive, change: Int = 0) -> Integer {
+  claim result.value() == (length.units + change) * (length.units + change)
+  claim 0 <= result.value() <= 1 << 128
+
+  square(changed(length, change))
 }
 
 pub fn Sketch.contains(self, point: Point) -> Bool {

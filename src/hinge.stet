@@ -6,10 +6,11 @@
 // with short diagonals, and short sides with long diagonals. If the falling diagonal is too short
 // in the first and too long in the second, it's exact somewhere on the way from one to the other.
 import big { Integer }
+import ./arithmetic { square }
 import ./edge_ideal { Tapes, tapes_of }
-import ./geometry { Lengths, Tolerance }
+import ./geometry { Lengths, Tolerance, changed }
 import ./proofs/agreement { agree, cosine, overshoots, reaches, stretch }
-import ./triangle { changed, heron_of, square }
+import ./triangle { heron_of }
 
 // Each corner's triangle has to be firm, so that none goes flat on that way.
 pub fn lengths_agree(lengths: Lengths, tolerance: Tolerance) -> Bool {

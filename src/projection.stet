@@ -1,17 +1,14 @@
 // Works out where to put each mark, and how far off it can be.
 import big { Integer }
-import ./geometry { Point, Sketch, Vertex }
+import ./arithmetic { ceiling_quotient }
+import ./geometry { Point, Sketch, Tenths, Vertex, nanometers_per_tenth }
 import ./homography { Homography, Image }
 import ./ideal { Ray, Spot, is_even_if_halfway, shape_of, spot_of }
 import ./outline { Outline }
 import ./proofs/bounds
 import ./proofs/perspective { formula }
 import ./proofs/ranges
-
-// Millimeters as they're printed.
-pub type Tenths = Decimal(1)
-
-pub const nanometers_per_tenth = 100_000
+import ./roots { ceiling_sqrt }
 
 // The true mark is no farther than `bound` from (x, y), in a straight line.
 pub data Mark { x: Tenths, y: Tenths, bound: Tenths }
@@ -148,41 +145,4 @@ fn squared_tenths_between(vertex: Vertex, image: Image) -> i128 {
 
   tenth = image.weight.mul_int(nanometers_per_tenth)
   ceiling_quotient(offset.squared_length(), tenth.mul(tenth))
-}
-
-fn ceiling_quotient(dividend: Integer, divisor: Integer) -> i128 {
-  proved require dividend.value() >= 0, divisor.value() > 0
-  proved require (dividend.value() + divisor.value() - 1) / divisor.value() <= 1 << 100
-  claim never panics except ["deep recursion"]
-  claim result == (dividend.value() + divisor.value() - 1) / divisor.value()
-
-  quotient = dividend.div_rounded(divisor, :ceiling)
-    else panic("a convex outline gives every point of the sketch a weight")
-  prove 0 <= quotient.value() <= 1 << 100
-  quotient.to_i128() else panic("two marks are less than 2^50 tenths apart")
-}
-
-// The least number whose square is at least `square`.
-fn ceiling_sqrt(square: i128) -> Int {
-  proved require square <= 1 << 120
-  claim never panics
-  claim terminates
-  claim result >= 0, result * result >= square
-  claim result == 0 or (result - 1) * (result - 1) < square
-
-  var low = -1, high = 1
-  while i128(high) * high < square {
-    decreases (1 << 61) - high
-
-    high *= 2
-  }
-
-  while high - low > 1 {
-    invariant -1 <= low < high, high * high >= square, low == -1 or low * low < square
-
-    middle = low + (high - low) / 2
-    if i128(middle) * middle < square { low = middle } else { high = middle }
-  }
-
-  high
 }

@@ -42,11 +42,6 @@ test "a long, low wall magnifies errors along its length" {
   expect frieze.mark(Point { x: 200, y: 150 }).bound > 100
 }
 
-test "square roots round up" {
-  expect [0, 1, 2, 4, 5, 9, 10].map(n => ceiling_sqrt(n)) == [0, 1, 2, 2, 3, 3, 4]
-  expect ceiling_sqrt((i128(1) << 100) + 1) == (1 << 50) + 1
-}
-
 // Each corner is in its own quadrant, so that many of these outlines are accepted.
 test "no accepted outline makes a mark panic" (
   sketch: Sketch,

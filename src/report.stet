@@ -1,10 +1,10 @@
 // Words, lays out and prints what the user reads.
 import io
-import ./geometry { Corner, Point, Positive }
+import ./geometry { Corner, Point, Positive, Tenths }
 import ./grid { Lines }
 import ./listing
 import ./outline { Problem }
-import ./projection { Projection, Tenths }
+import ./projection { Projection }
 
 // Prints the table a line at a time, so that a grid of any size fits in memory. A write takes far
 // less time than a mark, so there's no buffer.

@@ -1,5 +1,6 @@
 // Square roots of whole numbers and of fractions, rounded exactly.
 import big { Integer }
+import ./arithmetic { floor_quotient, half, is_even }
 import ./edge_ideal { Surd }
 
 // The square root of `square / divisor`. A distance on a slant is seldom a fraction, but its square
@@ -13,7 +14,7 @@ pub fn Root.floor(self) -> Integer {
   claim result.value() >= 0
   claim @surd().is_at_least(result.value()), not @surd().is_at_least(result.value() + 1)
 
-  floor_sqrt(quotient(@square, @divisor))
+  floor_sqrt(floor_quotient(@square, @divisor))
 }
 
 pub fn Root.ceiling(self) -> Integer {
@@ -47,7 +48,7 @@ pub fn floor_sqrt(square: Integer) -> Integer {
     invariant root.value() >= 0, square.value() < (root.value() + 1) * (root.value() + 1)
     decreases root.value()
 
-    share = quotient(square, root)
+    share = floor_quotient(square, root)
     next = half(root.add(share))
     root = next
   }
@@ -59,27 +60,28 @@ pub spec fn is_floor_sqrt(root: Int, square: Int) -> Bool {
   root >= 0 and root * root <= square < (root + 1) * (root + 1)
 }
 
-fn is_even(n: Integer) -> Bool {
-  proved require n.value() >= 0
-  claim result == (n.value() % 2 == 0)
+// The least number whose square is at least `square`. `Root.ceiling` gives the same answer, but
+// this needs no long division, so it's quicker where the square is known to fit in an i128.
+pub fn ceiling_sqrt(square: i128) -> Int {
+  proved require square <= 1 << 120
+  claim never panics
+  claim terminates
+  claim result >= 0, result * result >= square
+  claim result == 0 or (result - 1) * (result - 1) < square
 
-  half(n).mul_int(2).compare(n) == 0
-}
+  var low = -1, high = 1
+  while i128(high) * high < square {
+    decreases (1 << 61) - high
 
-fn half(n: Integer) -> Integer {
-  proved require n.value() >= 0
-  claim result.value() == n.value() / 2
+    high *= 2
+  }
 
-  quotient(n, Integer.from_int(2))
-}
+  while high - low > 1 {
+    invariant -1 <= low < high, high * high >= square, low == -1 or low * low < square
 
-fn quotient(dividend: Integer, divisor: Integer) -> Integer {
-  proved require dividend.value() >= 0, divisor.value() > 0
-  claim never panics except ["deep recursion"]
-  claim result.value() >= 0
-  claim result.value() * divisor.value()
-    <= dividend.value()
-    < (result.value() + 1) * divisor.value()
+    middle = low + (high - low) / 2
+    if i128(middle) * middle < square { low = middle } else { high = middle }
+  }
 
-  dividend.div_rounded(divisor, :floor) else panic("the divisor is more than 0")
+  high
 }

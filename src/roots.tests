@@ -25,3 +25,8 @@ test "square roots agree with the library's" (base: u32, power: u8, extra: u8) {
   square = Integer.from_int(base).pow(power % 20).add_int(extra)
   expect floor_sqrt(square) == square.magnitude.sqrt().to_integer()
 }
+
+test "square roots round up" {
+  expect [0, 1, 2, 4, 5, 9, 10].map(n => ceiling_sqrt(n)) == [0, 1, 2, 2, 3, 3, 4]
+  expect ceiling_sqrt((i128(1) << 100) + 1) == (1 << 50) + 1
+}

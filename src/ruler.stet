@@ -1,8 +1,7 @@
 // Works out how far along an edge a grid line ends, and how far off that can be.
 import big { Integer }
 import ./edge_ideal { Segment }
-import ./geometry { Length, Origin, Positive }
-import ./projection { Tenths, nanometers_per_tenth }
+import ./geometry { Length, Origin, Positive, Tenths, nanometers_per_tenth }
 import ./proofs/segments
 import ./roots { Root }
 

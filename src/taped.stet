@@ -1,10 +1,10 @@
 // Decides whether six taped lengths can be used, and if not, says why.
 import ./edge_ideal { Tapes, tapes_of }
-import ./geometry { Corner, Lengths, Tolerance }
+import ./geometry { Corner, Lengths, Tolerance, squared }
 import ./hinge { lengths_agree }
 import ./outline { area_limit, straightness_limit }
 import ./proofs/agreement { agree }
-import ./triangle { Triangle, squared }
+import ./triangle { Triangle }
 
 pub type Problem =
   | no_triangle(Corner)  // As measured or within the tolerance, its sides don't span the diagonal.

@@ -1,7 +1,8 @@
 // A triangle that's known only by its three lengths.
 import big { Integer }
+import ./arithmetic { smaller, square }
 import ./edge_ideal { Trio, heron }
-import ./geometry { Positive, Tolerance }
+import ./geometry { Positive, Tolerance, squared }
 import ./proofs/areas { limits_of, square_of }
 
 // A corner's two sides, and the diagonal across them.
@@ -72,39 +73,9 @@ fn squared_ends(length: Positive, tolerance: Tolerance) -> [Integer; 2] {
   [squared(length, -tolerance.units), squared(length, tolerance.units)]
 }
 
-pub fn larger(a: Integer, b: Integer) -> Integer {
-  claim result.value() == max(a.value(), b.value())
-
-  if a.compare(b) >= 0 { a } else { b }
-}
-
-pub fn smaller(a: Integer, b: Integer) -> Integer {
-  claim result.value() == min(a.value(), b.value())
-
-  if a.compare(b) <= 0 { a } else { b }
-}
-
 // Heron's formula, from the squares of the three lengths.
 pub fn heron_of(x: Integer, y: Integer, z: Integer) -> Integer {
   claim result.value() == heron(x.value(), y.value(), z.value())
 
   x.mul(y).mul_int(4).sub(square(x.add(y).sub(z)))
-}
-
-// In nanometers, after the length has changed by that many.
-pub fn changed(length: Positive, change: Int) -> Integer {
-  Integer.from_int(length.units).add_int(change)
-}
-
-pub fn squared(length: Positive, change: Int = 0) -> Integer {
-  claim result.value() == square_of(length.units + change)
-  claim 0 <= result.value() <= 1 << 128
-
-  square(changed(length, change))
-}
-
-pub fn square(n: Integer) -> Integer {
-  claim result.value() == n.value() * n.value()
-
-  n.mul(n)
 }
