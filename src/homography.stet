@@ -1,6 +1,6 @@
 // The perspective mapping from a sketch to a quadrilateral, in exact integers.
 import big { Integer }
-import ./geometry { Corner, Point, Quad, Sketch, Vertex }
+import ./geometry { Corner, Point, Quad, Sketch }
 import ./ideal { Matrix, Ray, shape_of }
 import ./proofs/perspective { formula }
 

@@ -4,7 +4,7 @@
 // that direction, and so it's at least as far from the center.
 import /src/geometry { Point, Sketch }
 import /src/ideal { Matrix, Ray, Shape, Spot, has_sign }
-import ./between { Shares, blend, dot, extreme_scales, score, turn_scales, worse_extreme }
+import ./between { Shares, blend, dot, extreme_scales, turn_scales, worse_extreme }
 import ./perspective { common_factors, formula, formula_is_a_blend, shares_at }
 
 // Where an outline's homography takes the point.

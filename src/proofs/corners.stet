@@ -3,11 +3,9 @@ import /src/edge_ideal { Segment, segment_of }
 import /src/geometry { Edge }
 import /src/ideal { Shape, squared_distance }
 import /src/ruler { Ruler }
-import ./between { turn_sum, turns_keep_their_order }
+import ./between { turns_keep_their_order }
 import ./bounds { squares_keep_order }
-import ./segments {
-  fractions_keep_order, is_inside, leans_no_more, longest, offset_along, scaled, shortest,
-}
+import ./segments { is_inside, leans_no_more, longest, offset_along, scaled, shortest }
 
 pub spec fn leans_between(least: Segment, most: Segment, shape: Shape, edge: Edge) -> Bool {
   opaque

@@ -1,7 +1,7 @@
 // Why the program's formula is the homography: it takes the sketch's corners to the shape's, and
 // any matrix that does so gives the same positions.
 import /src/geometry { Point, Sketch }
-import /src/ideal { Matrix, Ray, Shape, Spot, is_even_if_halfway }
+import /src/ideal { Matrix, Ray, Shape, Spot }
 import ./between { Shares, blend }
 
 // Each corner's share is the area of the part of the sketch that lies opposite it, past the point.

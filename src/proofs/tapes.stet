@@ -1,12 +1,12 @@
 // Why a ruler that's made from six lengths has every true edge between its least and its most.
-import /src/edge_ideal { Segment, Tapes, Trio, heron, is_taped_as, segment_of }
+import /src/edge_ideal { Tapes, Trio, heron, is_taped_as, segment_of }
 import /src/geometry { Corner, Edge }
 import /src/ideal { Shape, Spot, area, squared_distance }
 import /src/roots { is_floor_sqrt }
 import /src/ruler { Ruler }
 import ./areas { area_is_between, areas_are_positive, limits_of, square_of }
 import ./bounds { squares_keep_order }
-import ./segments { is_inside, order_scales, products_keep_order, scaled }
+import ./segments { is_inside, products_keep_order, scaled }
 
 // The weights are `own`, and the root of `own * other` rounded down.
 pub spec fn are_weights(own_weight: Int, other_weight: Int, own: Int, other: Int) -> Bool {
