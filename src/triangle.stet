@@ -3,7 +3,8 @@ import big { Integer }
 import ./arithmetic { smaller, square }
 import ./edge_ideal { Trio, heron }
 import ./geometry { Positive, Tolerance, squared }
-import ./proofs/areas { limits_of, square_of }
+import ./proofs/algebra { square_of }
+import ./proofs/areas { limits_of }
 
 // A corner's two sides, and the diagonal across them.
 pub data Triangle { arriving: Positive, leaving: Positive, diagonal: Positive }

@@ -1,8 +1,6 @@
 // The least and the most area that a triangle can have within the tolerance.
 import /src/edge_ideal { Trio, heron }
-import ./bounds { squares_keep_order }
-
-pub spec fn square_of(n: Int) -> Int { n * n }
+import ./algebra { min_scales, product_is_positive, square_of, squares_keep_order }
 
 // Each of the three squares is between its `low` and its `high`.
 pub spec data Limits { low: Trio, high: Trio }
@@ -44,11 +42,6 @@ pub proof fn triangle_has_area(a: Int, b: Int, c: Int) {
   outer = (a + b + c) * (a + b - c)
   inner = (b + c - a) * (c + a - b)
   product_is_positive(outer, inner)
-}
-
-pub proof fn product_is_positive(a: Int, b: Int) {
-  require a > 0, b > 0
-  claim a * b > 0
 }
 
 pub proof fn areas_are_positive(trio: Trio, tolerance: Int) {
@@ -187,12 +180,6 @@ pub spec fn Limits.times(self, factor: Int) -> Limits {
 
 proof fn heron_scales(x: Int, y: Int, z: Int, factor: Int) {
   claim heron(x * factor, y * factor, z * factor) == heron(x, y, z) * (factor * factor)
-}
-
-proof fn min_scales(a: Int, b: Int, factor: Int) {
-  require factor > 0
-  claim min(a * factor, b * factor) == min(a, b) * factor
-  claim max(a * factor, b * factor) == max(a, b) * factor
 }
 
 proof fn least_with_scales(limits: Limits, x: Int, factor: Int) {

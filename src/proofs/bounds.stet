@@ -4,6 +4,7 @@
 // that direction, and so it's at least as far from the center.
 import /src/geometry { Point, Sketch }
 import /src/ideal { Matrix, Ray, Shape, Spot, has_sign }
+import ./algebra { squares_keep_order }
 import ./between { Shares, blend, dot, extreme_scales, turn_scales, worse_extreme }
 import ./perspective { common_factors, formula, formula_is_a_blend, shares_at }
 
@@ -22,11 +23,6 @@ pub spec fn squared_tenths(ray: Ray, spot: Spot) -> Int {
 pub proof fn squared_tenths_decide(ray: Ray, spot: Spot, tenths: Int) {
   require ray.weight != 0
   claim ray.is_within(spot, tenths * 100_000) == (squared_tenths(ray, spot) <= tenths * tenths)
-}
-
-pub proof fn squares_keep_order(a: Int, b: Int) {
-  require 0 <= a <= b
-  claim a * a <= b * b
 }
 
 proof fn within_ignores_a_factor(ray: Ray, factor: Int, spot: Spot, radius: Int) {

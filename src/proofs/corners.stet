@@ -3,8 +3,8 @@ import /src/edge_ideal { Segment, segment_of }
 import /src/geometry { Edge }
 import /src/ideal { Shape, squared_distance }
 import /src/ruler { Ruler }
+import ./algebra { squares_keep_order }
 import ./between { turns_keep_their_order }
-import ./bounds { squares_keep_order }
 import ./segments { is_inside, leans_no_more, longest, offset_along, scaled, shortest }
 
 pub spec fn leans_between(least: Segment, most: Segment, shape: Shape, edge: Edge) -> Bool {

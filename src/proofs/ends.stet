@@ -1,8 +1,7 @@
 // Why the distances from an edge's two corners add up to its length. They're two shares of one
 // square root, and only their squares are whole numbers.
 import /src/edge_ideal { Segment, Surd }
-import ./segments { products_keep_order }
-import ./tapes { roots_keep_order }
+import ./algebra { products_keep_order, roots_keep_order }
 
 // If x√m <= p√n and y√m <= q√n, then (x + y)√m <= (p + q)√n.
 proof fn sums_keep_order(m: Int, x: Int, y: Int, n: Int, p: Int, q: Int) {

@@ -2,7 +2,8 @@
 // it's no farther from the origin than they are.
 import /src/geometry { Point, Sketch }
 import /src/ideal { Ray, Shape, Spot, has_sign }
-import ./bounds { image, squared_tenths, squares_keep_order, weight_has_sign }
+import ./algebra { squares_keep_order }
+import ./bounds { image, squared_tenths, weight_has_sign }
 import ./perspective { formula_is_a_blend, shares_at }
 
 // The position, coordinate / weight, is at most `reach` from 0.

@@ -2,7 +2,7 @@
 import /src/edge_ideal { Segment, Surd, segment_of }
 import /src/geometry { Edge, Origin }
 import /src/ideal { Shape, Spot, squared_distance }
-import ./bounds { squares_keep_order }
+import ./algebra { fractions_keep_order, products_keep_order, squares_keep_order }
 
 // The distance is a fraction of the length, from 0 to 1.
 pub proof fn distance_is_limited(segment: Segment, position: Int, side: Int) {
@@ -34,12 +34,6 @@ pub proof fn limits_carry(a: Surd, b: Surd, n: Int) {
   claim if b.is_at_most(n) { a.is_at_most(n) }
 
   fractions_keep_order(n * n, 1, a.square, a.divisor, b.square, b.divisor)
-}
-
-// If a/p <= b/q and b/q <= c/r, then a/p <= c/r.
-pub proof fn fractions_keep_order(a: Int, p: Int, b: Int, q: Int, c: Int, r: Int) {
-  require p > 0, q > 0, r > 0
-  claim if a * q <= b * p and b * r <= c * q { a * r <= c * p }
 }
 
 // The first's end is no heavier than the second's, for the same weight at the start.
@@ -103,11 +97,6 @@ pub proof fn distance_grows(a: Segment, b: Segment, from: Int, to: Int, side: In
     part_b,
     (part_b + rest_b) * unit,
   )
-}
-
-pub proof fn products_keep_order(a: Int, b: Int, c: Int, d: Int) {
-  require 0 <= a <= b, 0 <= c <= d
-  claim 0 <= a * c <= b * d
 }
 
 proof fn shares_keep_order(a: Int, part_a: Int, whole_a: Int, b: Int, part_b: Int, whole_b: Int) {
@@ -181,11 +170,6 @@ pub proof fn expanding_changes_nothing(surd: Surd, factor: Int, n: Int) {
   require factor != 0
   claim expanded(surd, factor).is_at_least(n) == surd.is_at_least(n)
   claim expanded(surd, factor).is_at_most(n) == surd.is_at_most(n)
-}
-
-pub proof fn order_scales(a: Int, b: Int, factor: Int) {
-  require factor > 0
-  claim (a * factor <= b * factor) == (a <= b), (b * factor <= a * factor) == (b <= a)
 }
 
 proof fn distance_scales(segment: Segment, position: Int, side: Int, scale: Int) {

@@ -4,9 +4,9 @@ import /src/geometry { Corner, Edge }
 import /src/ideal { Shape, Spot, area, squared_distance }
 import /src/roots { is_floor_sqrt }
 import /src/ruler { Ruler }
-import ./areas { area_is_between, areas_are_positive, limits_of, square_of }
-import ./bounds { squares_keep_order }
-import ./segments { is_inside, products_keep_order, scaled }
+import ./algebra { products_keep_order, roots_keep_order, square_of, squares_keep_order }
+import ./areas { area_is_between, areas_are_positive, limits_of }
+import ./segments { is_inside, scaled }
 
 // The weights are `own`, and the root of `own * other` rounded down.
 pub spec fn are_weights(own_weight: Int, other_weight: Int, own: Int, other: Int) -> Bool {
@@ -232,11 +232,6 @@ proof fn limits_are_safe(
     mul_monotonic(2 * own, heavy_weight * unit, light_weight)
     mul_monotonic(light_weight * unit, 2 * other, heavy_weight)  // The two meet in the middle.
   }
-}
-
-pub proof fn roots_keep_order(a: Int, b: Int) {
-  require b >= 0, a * a <= b * b
-  claim -b <= a <= b
 }
 
 proof fn edge_is_taped(tapes: Tapes, tolerance: Int, truth: Shape, scale: Int, edge: Edge) {

@@ -12,10 +12,11 @@ import ./agreement {
   agree, area_product, bulges, flipped, lower_cosine, lower_heron, overshoots, reaches, stretch,
   upper_cosine, upper_heron,
 }
-import ./areas { product_is_positive, square_of, triangle_has_area }
-import ./bounds { squares_keep_order }
-import ./segments { order_scales }
-import ./tapes { roots_keep_order, square_is_between }
+import ./algebra {
+  order_scales, product_is_positive, roots_keep_order, square_of, squares_keep_order,
+}
+import ./areas { triangle_has_area }
+import ./tapes { square_is_between }
 
 // For the corners from the top left around to the bottom left.
 spec data Weights { a: Int, b: Int, c: Int, d: Int }
