@@ -1,6 +1,6 @@
 // Works out how far along an edge a grid line ends, and how far off that can be.
 import big { Integer }
-import ./edge_ideal { Segment }
+import ./edge_ideal { Segment, position_from }
 import ./geometry { Length, Origin, Positive, Tenths, nanometers_per_tenth }
 import ./proofs/segments
 import ./roots { Root }
@@ -53,53 +53,28 @@ pub fn Ruler.distance_from(self, origin: Origin, position: Length, side: Positiv
     .distance_from(origin, position.units, side.units, 100_000)
     .is_at_most(result.length.units + result.bound.units)
 
-  match origin {
-    :start => @distance(position, side)
-    :end => @reversed().distance(side - position, side)
-  }
-}
-
-// The same edge, from its other corner. The weights that put a line farthest from one corner put it
-// nearest to the other, so the limits trade weights, and keep their lengths.
-fn Ruler.reversed(self) -> Ruler {
-  Ruler {
-    measured: @measured.reversed(),
-    least: Span { ..@most.reversed(), squared_length: @least.squared_length },
-    most: Span { ..@least.reversed(), squared_length: @most.squared_length },
-  }
-}
-
-fn Span.reversed(self) -> Span {
-  Span { ..self, start_weight: @end_weight, end_weight: @start_weight }
-}
-
-// From the edge's start.
-pub fn Ruler.distance(self, position: Length, side: Positive) -> Distance {
-  require 0 <= position <= side
-  claim never panics except ["deep recursion"]
-  claim terminates
-  claim @measured.segment()
-    .distance_to(position.units, side.units, 100_000)
-    .rounds_to(result.length.units)
-  claim @least.segment()
-    .distance_to(position.units, side.units, 100_000)
-    .is_at_least(result.length.units - result.bound.units)
-  claim @most.segment()
-    .distance_to(position.units, side.units, 100_000)
-    .is_at_most(result.length.units + result.bound.units)
-
-  listed = tenths(@measured.tenths_to(position, side).nearest())
-  least = tenths(@least.tenths_to(position, side).floor())
-  most = tenths(@most.tenths_to(position, side).ceiling())
+  lowest = limit_from(origin, @least, @most).tenths_from(origin, position, side)
+  highest = limit_from(origin, @most, @least).tenths_from(origin, position, side)
+  listed = tenths(@measured.tenths_from(origin, position, side).nearest())
+  least = tenths(lowest.floor())
+  most = tenths(highest.ceiling())
   bound = max(most - listed, listed - least)
-  proof {
-    lowest = @least.segment().distance_to(position.units, side.units, 100_000)
-    highest = @most.segment().distance_to(position.units, side.units, 100_000)
-    segments.limits_can_widen(lowest, listed.units - bound.units, least.units)
-    segments.limits_can_widen(highest, most.units, listed.units + bound.units)
-  }
-
+  proof segments.limits_can_widen(lowest.surd(), listed.units - bound.units, least.units)
+  proof segments.limits_can_widen(highest.surd(), most.units, listed.units + bound.units)
   Distance { length: listed, bound }
+}
+
+// The weights that put a line farthest from one corner put it nearest to the other. So from the
+// end, a limit keeps its own length, and takes the other limit's weights.
+fn limit_from(origin: Origin, own: Span, other: Span) -> Span {
+  proved require own.is_sound(), other.is_sound()
+  claim result.is_sound()
+  claim result.segment() == segments.limit_from(origin, own.segment(), other.segment())
+
+  match origin {
+    :start => own
+    :end => Span { ..other, squared_length: own.squared_length }
+  }
 }
 
 // Compares the two ends' weights, each as a multiple of its start's.
@@ -109,14 +84,26 @@ pub fn Span.has_lighter_end_than(self, other: Span) -> Bool {
   @end_weight.mul(other.start_weight).compare(other.end_weight.mul(@start_weight)) < 0
 }
 
-fn Span.tenths_to(self, position: Length, side: Positive) -> Root {
+fn Span.tenths_from(self, origin: Origin, position: Length, side: Positive) -> Root {
   proved require @is_sound(), 0 <= position <= side
-  claim result.surd() == @segment().distance_to(position.units, side.units, 100_000)
+  claim result.surd() == @segment().distance_from(origin, position.units, side.units, 100_000)
   claim result.surd().is_sound(), result.surd().is_at_most(1 << 50)
 
-  proof segments.distance_is_limited(@segment(), position.units, side.units)
-  part = @end_weight.mul_int(position.units)
-  whole = part.add(@start_weight.mul_int(side.units - position.units)).mul_int(nanometers_per_tenth)
+  proof segments.distance_is_limited(
+    @segment().seen_from(origin),
+    position_from(origin, position.units, side.units),
+    side.units,
+  )
+
+  // The line divides the edge in the ratio of these two parts.
+  from_start = @end_weight.mul_int(position.units)
+  from_end = @start_weight.mul_int(side.units - position.units)
+  whole = from_start.add(from_end).mul_int(nanometers_per_tenth)
+  part = match origin {
+    :start => from_start
+    :end => from_end
+  }
+
   Root { square: @squared_length.mul(part).mul(part), divisor: whole.mul(whole) }
 }
 
