@@ -64,11 +64,11 @@ pub table Corner | label: Str     | previous: Corner | next: Corner  | opposite:
 }
 
 // An edge starts at its left or its top corner.
-pub table Edge | start: Corner | end: Corner {
-  top          | :top_left     | :top_right
-  right        | :top_right    | :bottom_right
-  bottom       | :bottom_left  | :bottom_right
-  left         | :top_left     | :bottom_left
+pub table Edge | start: Corner | end: Corner   | tape: Tape {
+  top          | :top_left     | :top_right    | :top
+  right        | :top_right    | :bottom_right | :right
+  bottom       | :bottom_left  | :bottom_right | :bottom
+  left         | :top_left     | :bottom_left  | :left
 }
 
 // The corner of an edge that distances along it are measured from.
@@ -88,15 +88,6 @@ pub data Lengths {
 
 // One of the six lengths. Each has the name of its option.
 pub type Tape = top | right | bottom | left | rising | falling
-
-pub fn Lengths.along(self, edge: Edge) -> Positive {
-  match edge {
-    :top => @top
-    :right => @right
-    :bottom => @bottom
-    :left => @left
-  }
-}
 
 pub fn Lengths.at(self, tape: Tape) -> Positive {
   match tape {

@@ -32,7 +32,7 @@ fn ruler_from_two_triangles(outline: TapedOutline, edge: Edge) -> Ruler {
   claim tapes.is_ruler_for(result, tapes_of(outline.lengths), outline.tolerance.units, edge)
 
   tolerance = outline.tolerance
-  length = outline.lengths.along(edge)
+  length = outline.lengths.at(edge.tape)
   start = triangle_at(outline.lengths, edge.start.opposite)
   end = triangle_at(outline.lengths, edge.end.opposite)
   proof areas.areas_are_positive(start.trio(), tolerance.units)
