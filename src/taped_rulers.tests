@@ -1,6 +1,17 @@
 import ./geometry { Length, Origin }
 import ./helpers { six }
 
+fn ruler_from_two_triangles(outline: TapedOutline, edge: Edge) -> Ruler {
+  length = outline.lengths.at(edge.tape)
+  tolerance = outline.tolerance.units
+  (start, end) = (edge.start.opposite, edge.end.opposite)
+  Ruler(
+    span(squared(length), measured_ratio(outline, end, start)),
+    span(squared(length, -tolerance), least_ratio_by_two_triangles(outline, end, start)),
+    span(squared(length, tolerance), least_ratio_by_two_triangles(outline, start, end).inverse()),
+  )
+}
+
 test "all four triangles never move a distance, or give a larger bound than two do" (position: u8) {
   lengths = each(
     six([2005, 2005, 2828, 2828, 2142, 4000]),
