@@ -1,13 +1,12 @@
-// Lays out and prints the edge list, and words the refusals of lengths.
+// Prints the edge list, whether its rulers come from corners or from lengths.
 import io
 import ./edge_listing { Family }
 import ./edges { Edges }
 import ./geometry { Corner, Origin, Positive, Sketch, Tenths }
 import ./grid { Lines }
+import ./layout { closing, sketch_text, table_line, widen }
 import ./listing { aligned }
-import ./report { closing, sketch_text, table_line }
 import ./ruler { Ruler }
-import ./taped { Problem }
 
 // Prints the list a line at a time, so that a grid of any size fits in memory.
 pub fn print_edges(edges: Edges, sketch: Sketch, spacing: Positive, from_bottom: Bool) {
@@ -152,32 +151,4 @@ fn Section.widths(self) -> List<Int> {
 
   widen(edit widths, @entry(@line_at(@lines.last())).cells)
   widths
-}
-
-fn widen(edit widths: [Int], cells: [Text]) {
-  require widths.size == cells.size
-
-  for at, cell in cells { widths[at] = max(widths[at], cell.size) }
-}
-
-pub fn explanation(problem: Problem) -> Text {
-  match problem {
-    :no_triangle(corner) =>
-      "the {corner.label} corner is unstable or impossible: of {triangle_options(corner)}, the two "
-        + "shorter together have to exceed the longest by more than three times the tolerance. "
-        + "Check those lengths, or measure more closely."
-    :nearly_in_line(corner) =>
-      "the {corner.label} corner is so nearly in line with its neighbors that the mapping is "
-        + "unstable. Check {triangle_options(corner)}, or choose an area that's closer to a rectangle."
-    :disagree =>
-      "the lengths disagree: no flat, convex outline has all six within the tolerance. One was "
-        + "misread, or the wall isn't flat, or the outline caves inward or crosses itself."
-  }
-}
-
-table triangle_options(corner: Corner) -> Str {
-  :top_left     => "--left, --top and --rising"
-  :top_right    => "--top, --right and --falling"
-  :bottom_right => "--right, --bottom and --rising"
-  :bottom_left  => "--bottom, --left and --falling"
 }

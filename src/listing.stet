@@ -38,7 +38,7 @@ pub spec fn mark_at(projection: Projection, spacing: Positive, row: Int, column:
   })
 }
 
-// Seven cells, with at least two spaces between neighbors.
+// One line of cells, with at least two spaces between neighbors.
 pub spec fn aligned(cells: [[u8]], widths: [Int]) -> [u8] {
   opaque
   range_list(0, cells.size).map(at => cells[at].pad_start(widths.get(at) else 0, ' ')).join("  ")

@@ -9,6 +9,7 @@ import ./ideal { Shape, Spot, shape_of }
 import ./listing
 import ./outline { Outline }
 import ./projection { Projection }
+import ./refusals
 import ./report
 import ./taped { TapedOutline }
 import ./warnings
@@ -250,7 +251,7 @@ fn run_with_corners(options: Options, corners: Quad) -> u8 {
   claim before io.write_stdout(_) { io.print_error never called }
 
   wall = Outline(corners, options.tolerance) catch problem {
-    return refuse(report.explanation(problem))
+    return refuse(refusals.explain_corners(problem))
   }
 
   if options.edges {
@@ -297,7 +298,7 @@ fn run_with_lengths(options: Options, lengths: Lengths) -> u8 {
   claim before io.write_stdout(_) { io.print_error never called }
 
   wall = TapedOutline(lengths, options.tolerance) catch problem {
-    return refuse(edge_report.explanation(problem))
+    return refuse(refusals.explain_lengths(problem))
   }
 
   exit_code = list_edges(options, edges.from_lengths(wall))
