@@ -2,17 +2,17 @@ import cli
 import io
 import tasks
 import ./edge_ideal { Tapes, tapes_of }
-import ./edge_report
 import ./edges { Edges }
 import ./geometry { Lengths, Point, Positive, Quad, Sketch, Tape, Tolerance }
 import ./ideal { Shape, Spot, shape_of }
 import ./listing
 import ./outline { Outline }
+import ./output/edge_list
+import ./output/mark_table
+import ./output/refusals
+import ./output/warnings
 import ./projection { Projection }
-import ./refusals
-import ./report
 import ./taped { TapedOutline }
-import ./warnings
 
 // Prints where to mark a sketch's grid on a skewed wall. All lengths are in millimeters.
 // Give either the four corners, measured from any one origin along a level x and a plumb y,
@@ -226,7 +226,7 @@ fn run_with_corners(options: Options, corners: Quad) -> u8 {
         and io.printed() == listing.whole_text(
           marks,
           options.spacing,
-          report.column_widths(marks, options.spacing),
+          mark_table.column_widths(marks, options.spacing),
         )
     }
   }
@@ -237,7 +237,7 @@ fn run_with_corners(options: Options, corners: Quad) -> u8 {
       wall.corners == corners
         and wall.tolerance == options.tolerance
         and io.printed()
-          == edge_report.whole_list(rulers, options.sketch, options.spacing, options.from_bottom)
+          == edge_list.whole_list(rulers, options.sketch, options.spacing, options.from_bottom)
     }
   }
 
@@ -259,7 +259,7 @@ fn run_with_corners(options: Options, corners: Quad) -> u8 {
     if exit_code != 0 { return exit_code }
   } else {
     marks = Projection(options.sketch, wall)
-    report.print_marks(marks, options.spacing) catch e { return report_lost_output(e) }
+    mark_table.print_marks(marks, options.spacing) catch e { return report_lost_output(e) }
   }
 
   if warnings.looks_mirrored(corners) { warnings.warn_of_mirror() }
@@ -284,7 +284,7 @@ fn run_with_lengths(options: Options, lengths: Lengths) -> u8 {
       wall.lengths == lengths
         and wall.tolerance == options.tolerance
         and io.printed()
-          == edge_report.whole_list(rulers, options.sketch, options.spacing, options.from_bottom)
+          == edge_list.whole_list(rulers, options.sketch, options.spacing, options.from_bottom)
     }
   }
 
@@ -312,10 +312,10 @@ fn list_edges(options: Options, rulers: Edges) -> u8 {
   claim result is 0 | 3 | 141
   claim if result == 0 {
     io.printed()
-      == edge_report.whole_list(rulers, options.sketch, options.spacing, options.from_bottom)
+      == edge_list.whole_list(rulers, options.sketch, options.spacing, options.from_bottom)
   }
 
-  edge_report.print_edges(rulers, options.sketch, options.spacing, options.from_bottom) catch e {
+  edge_list.print_edges(rulers, options.sketch, options.spacing, options.from_bottom) catch e {
     return report_lost_output(e)
   }
 

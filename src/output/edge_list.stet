@@ -1,12 +1,12 @@
 // Prints the edge list, whether its rulers come from corners or from lengths.
 import io
-import ./edge_listing { Family }
-import ./edges { Edges }
-import ./geometry { Corner, Origin, Positive, Sketch, Tenths }
-import ./grid { Lines }
+import /src/edge_listing { Family }
+import /src/edges { Edges }
+import /src/geometry { Corner, Origin, Positive, Sketch, Tenths }
+import /src/grid { Lines }
+import /src/listing { aligned }
+import /src/ruler { Ruler }
 import ./layout { closing, sketch_text, table_line, widen }
-import ./listing { aligned }
-import ./ruler { Ruler }
 
 // Prints the list a line at a time, so that a grid of any size fits in memory.
 pub fn print_edges(edges: Edges, sketch: Sketch, spacing: Positive, from_bottom: Bool) {

@@ -1,10 +1,10 @@
 // Prints the table of marks.
 import io
-import ./geometry { Point, Positive, Tenths }
-import ./grid { Lines }
+import /src/geometry { Point, Positive, Tenths }
+import /src/grid { Lines }
+import /src/listing
+import /src/projection { Projection }
 import ./layout { closing, sketch_text, table_line, widen }
-import ./listing
-import ./projection { Projection }
 
 // Prints the table a line at a time, so that a grid of any size fits in memory. A write takes far
 // less time than a mark, so there's no buffer.

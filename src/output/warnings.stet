@@ -1,8 +1,8 @@
 // Warns of slips that can pass the checks.
 import io
-import ./edge_ideal { Tapes, tapes_of }
-import ./geometry { Length, Positive, Quad, Tape }
-import ./taped { TapedOutline }
+import /src/edge_ideal { Tapes, tapes_of }
+import /src/geometry { Length, Positive, Quad, Tape }
+import /src/taped { TapedOutline }
 
 // The other lengths should notice if one is off by this many times the tolerance.
 const slip = 20

@@ -1,7 +1,7 @@
 // Words the explanations for corners and lengths that are refused.
-import ./geometry { Corner }
-import ./outline
-import ./taped
+import /src/geometry { Corner }
+import /src/outline
+import /src/taped
 
 pub fn explain_corners(problem: outline.Problem) -> Text {
   match problem {

@@ -1,7 +1,7 @@
 // The layout that the table of marks and the edge list share.
-import ./geometry { Tenths }
-import ./grid { Lines }
-import ./listing
+import /src/geometry { Tenths }
+import /src/grid { Lines }
+import /src/listing
 
 pub fn table_line(texts: [Text], widths: [Int]) -> Text {
   require texts.size == widths.size
