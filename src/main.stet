@@ -2,7 +2,7 @@ import cli
 import io
 import tasks
 import ./edge_ideal { Tapes, tapes_of }
-import ./edges { Edges }
+import ./edges
 import ./geometry { Lengths, Point, Positive, Quad, Sketch, Tape, Tolerance }
 import ./ideal { Shape, Spot, shape_of }
 import ./listing
@@ -255,15 +255,16 @@ fn run_with_corners(options: Options, corners: Quad) -> u8 {
   }
 
   if options.edges {
-    exit_code = list_edges(options, edges.from_corners(wall))
-    if exit_code != 0 { return exit_code }
+    rulers = edges.from_corners(wall)
+    edge_list.print_edges(rulers, options.sketch, options.spacing, options.from_bottom) catch e {
+      return report_lost_output(e)
+    }
   } else {
     marks = Projection(options.sketch, wall)
     mark_table.print_marks(marks, options.spacing) catch e { return report_lost_output(e) }
   }
 
-  if warnings.looks_mirrored(corners) { warnings.warn_of_mirror() }
-
+  warnings.warn_of_corners(wall)
   0
 }
 
@@ -301,24 +302,12 @@ fn run_with_lengths(options: Options, lengths: Lengths) -> u8 {
     return refuse(refusals.explain_lengths(problem))
   }
 
-  exit_code = list_edges(options, edges.from_lengths(wall))
-  if exit_code == 0 { warnings.warn_of_lengths(wall) }
-  exit_code
-}
-
-fn list_edges(options: Options, rulers: Edges) -> u8 {
-  claim never panics except ["deep recursion"]
-  claim (result is 3 | 141) == (io.write_stdout failed _)
-  claim result is 0 | 3 | 141
-  claim if result == 0 {
-    io.printed()
-      == edge_list.whole_list(rulers, options.sketch, options.spacing, options.from_bottom)
-  }
-
+  rulers = edges.from_lengths(wall)
   edge_list.print_edges(rulers, options.sketch, options.spacing, options.from_bottom) catch e {
     return report_lost_output(e)
   }
 
+  warnings.warn_of_lengths(wall)
   0
 }
 

@@ -2,6 +2,7 @@
 import io
 import /src/edge_ideal { Tapes, tapes_of }
 import /src/geometry { Length, Positive, Quad, Tape }
+import /src/outline { Outline }
 import /src/taped { TapedOutline }
 
 // The other lengths should notice if one is off by this many times the tolerance.
@@ -61,7 +62,11 @@ pub fn warn_of_unchecked(tape: Tape) {
   io.print_error("mural: tape --{tape.name} twice: the other lengths hardly check it")
 }
 
-pub fn looks_mirrored(corners: Quad) -> Bool {
+pub fn warn_of_corners(outline: Outline) {
+  if looks_mirrored(outline.corners) { warn_of_mirror() }
+}
+
+fn looks_mirrored(corners: Quad) -> Bool {
   corners.top_left.x.compare(corners.top_right.x) > 0
     and corners.bottom_left.x.compare(corners.bottom_right.x) > 0
 }
