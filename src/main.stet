@@ -81,10 +81,13 @@ spec fn Options.tapes(self) -> Tapes? {
   }
 }
 
+spec fn Options.lacks_edges(self) -> Bool { @shape() is not none and @from_bottom and not @edges }
+
 type Measurements = corners(Quad) | lengths(Lengths)
 
+// Fails if the options don't go together.
 fn Options.measurements(self) -> Measurements {
-  claim succeeds == (@shape() is not none or @tapes() is not none)
+  claim succeeds == ((@shape() is not none or @tapes() is not none) and not @lacks_edges())
   claim if succeeds {
     match result {
       :corners(corners) => @shape() == shape_of(corners) and shape_of(corners).is_in_reach(1 << 63)
@@ -98,7 +101,14 @@ fn Options.measurements(self) -> Measurements {
     fail cli.invalid("mural", "give corners or lengths, not both")
   }
 
-  if has_length { :lengths(@lengths()) } else { :corners(@corners()) }
+  if has_length { return :lengths(@lengths()) }
+
+  corners = @corners()  // A missing corner is reported first.
+  if @from_bottom and not @edges {
+    fail cli.invalid("mural", "with corners, --from-bottom needs --edges")
+  }
+
+  :corners(corners)
 }
 
 fn Options.corners(self) -> Quad {
@@ -163,17 +173,16 @@ fn report_lost_output(e: io.Error) -> u8 {
 }
 
 fn run(options: Options) -> u8 {
-  spec lacks_edges = options.shape() is not none and options.from_bottom and not options.edges
-
   claim never panics except ["deep recursion"]
 
   // Anything but four corners alone or six lengths alone is a wrong option. So is --from-bottom
   // with corners and no --edges, whatever their outline is.
-  claim (result == 2) == ((options.shape() is none and options.tapes() is none) or lacks_edges)
+  claim (result == 2)
+    == ((options.shape() is none and options.tapes() is none) or options.lacks_edges())
   claim if result == 2 { io.write_stdout never called }
 
   // Otherwise they're passed on just as they were given, to decide the output and the exit code.
-  claim if options.shape() is some(shape) and not lacks_edges {
+  claim if options.shape() is some(shape) and not options.lacks_edges() {
     any run_with_corners(given, corners) returned code {
       given == options and shape_of(corners) == shape and result == code
     }
@@ -195,8 +204,6 @@ fn run(options: Options) -> u8 {
 
   measurements = options.measurements() catch e { return cli.report(e) }
   match measurements {
-    :corners(_) if options.from_bottom and not options.edges =>
-      cli.report(cli.invalid("mural", "with corners, --from-bottom needs --edges"))
     :corners(corners) => run_with_corners(options, corners)
     :lengths(lengths) => run_with_lengths(options, lengths)
   }
