@@ -2,7 +2,7 @@
 import io
 import /src/edge_listing { Family }
 import /src/edges { Edges }
-import /src/geometry { Corner, Origin, Positive, Sketch, Tenths }
+import /src/geometry { Origin, Positive, Sketch, Tenths }
 import /src/grid { Lines }
 import /src/listing { aligned }
 import /src/ruler { Ruler }
