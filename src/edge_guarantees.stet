@@ -13,7 +13,7 @@ import ./proofs/along
 import ./proofs/corners
 import ./proofs/ends
 import ./proofs/segments
-import ./proofs/tapes
+import ./proofs/tapes { Truth }
 import ./proofs/tension
 import ./ruler { Distance, Ruler }
 import ./taped { TapedOutline }
@@ -82,9 +82,7 @@ pub proof fn bound_holds_for_lengths(
     tapes_of(outline.lengths),
     outline.tolerance.units,
     end.edge,
-    truth,
-    winding,
-    scale,
+    Truth { shape: truth, winding, scale },
   )
   bound_holds_between_the_limits(edges, end, truth, winding, scale, matrix)
 }
@@ -191,7 +189,7 @@ pub proof fn lengths_that_fit_never_disagree(
 
   claim agreement.agree(taped, tolerance.units)
 
-  tension.fitted_lengths_agree(taped, tolerance.units, truth, winding, scale)
+  tension.fitted_lengths_agree(taped, tolerance.units, Truth { shape: truth, winding, scale })
 }
 
 // Corners and exact lengths for one outline give the same distances, whatever their tolerances.
@@ -218,8 +216,7 @@ pub proof fn corners_and_lengths_give_the_same_distance(
     tapes_of(taped.lengths),
     taped.tolerance.units,
     edge,
-    shape,
-    cornered.winding,
+    Truth { shape, winding: cornered.winding, scale: 1 },
   )
   (a, b) = (segment_of(shape, edge).seen_from(origin), ruler.measured.segment().seen_from(origin))
   at = position_from(origin, position.units, side.units)

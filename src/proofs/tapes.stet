@@ -95,36 +95,37 @@ spec fn squares_at(shape: Shape, corner: Corner) -> Trio {
   }
 }
 
-proof fn corner_is_taped(tapes: Tapes, tolerance: Int, truth: Shape, scale: Int, corner: Corner) {
-  spec squares = squares_at(truth, corner)
+proof fn corner_is_taped(tapes: Tapes, tolerance: Int, truth: Truth, corner: Corner) {
+  spec shape = truth.shape
+  spec squares = squares_at(shape, corner)
   spec trio = tapes.trio(corner)
 
-  require tapes.fit(truth, scale, tolerance)
+  require truth.fits(tapes, tolerance)
 
-  claim is_taped_as(squares.a, trio.a, scale, tolerance)
-  claim is_taped_as(squares.b, trio.b, scale, tolerance)
-  claim is_taped_as(squares.c, trio.c, scale, tolerance)
-  claim heron(squares.a, squares.b, squares.c) == 4 * square_of(truth.turn(corner))
+  claim is_taped_as(squares.a, trio.a, truth.scale, tolerance)
+  claim is_taped_as(squares.b, trio.b, truth.scale, tolerance)
+  claim is_taped_as(squares.c, trio.c, truth.scale, tolerance)
+  claim heron(squares.a, squares.b, squares.c) == 4 * square_of(shape.turn(corner))
 
-  herons_formula(truth.at(corner.previous), truth.at(corner), truth.at(corner.next))
+  herons_formula(shape.at(corner.previous), shape.at(corner), shape.at(corner.next))
 }
 
-proof fn turn_is_between(tapes: Tapes, tolerance: Int, truth: Shape, scale: Int, corner: Corner) {
+proof fn turn_is_between(tapes: Tapes, tolerance: Int, truth: Truth, corner: Corner) {
   spec trio = tapes.trio(corner)
   spec limits = limits_of(trio, tolerance)
-  spec factor = square_of(scale * scale)
+  spec factor = square_of(truth.scale * truth.scale)
 
-  require tolerance >= 0, trio.is_firm(tolerance), tapes.fit(truth, scale, tolerance)
+  require tolerance >= 0, trio.is_firm(tolerance), truth.fits(tapes, tolerance)
 
-  claim limits.least() * factor <= 4 * square_of(truth.turn(corner)) <= limits.most() * factor
+  claim limits.least() * factor <= 4 * square_of(truth.shape.turn(corner)) <= limits.most() * factor
   claim limits.least() > 0, limits.most() > 0
 
-  squares = squares_at(truth, corner)
-  corner_is_taped(tapes, tolerance, truth, scale, corner)
-  square_is_between(squares.a, trio.a, scale, tolerance)
-  square_is_between(squares.b, trio.b, scale, tolerance)
-  square_is_between(squares.c, trio.c, scale, tolerance)
-  area_is_between(limits, squares, scale * scale)
+  squares = squares_at(truth.shape, corner)
+  corner_is_taped(tapes, tolerance, truth, corner)
+  square_is_between(squares.a, trio.a, truth.scale, tolerance)
+  square_is_between(squares.b, trio.b, truth.scale, tolerance)
+  square_is_between(squares.c, trio.c, truth.scale, tolerance)
+  area_is_between(limits, squares, truth.scale * truth.scale)
   areas_are_positive(trio, tolerance)
 }
 
@@ -160,7 +161,7 @@ proof fn true_area_is_between(
 
   claim least * unit <= truth.area_at(corner) <= most * unit
 
-  turn_is_between(tapes, tolerance, truth.shape, truth.scale, corner)
+  turn_is_between(tapes, tolerance, truth, corner)
   prove truth.area_at(corner) > 0
   prove square_of(truth.area_at(corner)) == 4 * square_of(truth.shape.turn(corner))
   roots_keep_order(least * unit, truth.area_at(corner))
@@ -223,8 +224,8 @@ proof fn limits_are_safe(
   least = limits_of(tapes.trio(light), tolerance).least()
   prove truth.scale > 0, own > 0, other > 0
   if are_weights(heavy_weight, light_weight, most, least) {
-    turn_is_between(tapes, tolerance, truth.shape, truth.scale, heavy)
-    turn_is_between(tapes, tolerance, truth.shape, truth.scale, light)
+    turn_is_between(tapes, tolerance, truth, heavy)
+    turn_is_between(tapes, tolerance, truth, light)
     weights_are_safe(light_weight, most, least, own, other, square_of(truth.scale * truth.scale))
   } else {
     unit = square_of(truth.scale)
@@ -234,9 +235,12 @@ proof fn limits_are_safe(
   }
 }
 
-proof fn edge_is_taped(tapes: Tapes, tolerance: Int, truth: Shape, scale: Int, edge: Edge) {
-  require tapes.fit(truth, scale, tolerance)
-  claim is_taped_as(segment_of(truth, edge).squared_length, tapes.along(edge), scale, tolerance)
+proof fn edge_is_taped(tapes: Tapes, tolerance: Int, truth: Truth, edge: Edge) {
+  spec segment = segment_of(truth.shape, edge)
+
+  require truth.fits(tapes, tolerance)
+
+  claim is_taped_as(segment.squared_length, tapes.along(edge), truth.scale, tolerance)
 }
 
 pub proof fn ruler_covers_the_truth(
@@ -244,33 +248,31 @@ pub proof fn ruler_covers_the_truth(
   tapes: Tapes,
   tolerance: Int,
   edge: Edge,
-  truth: Shape,
-  winding: Int,
-  scale: Int,
+  truth: Truth,
 ) {
   spec least = ruler.least.segment()
   spec most = ruler.most.segment()
-  spec segment = segment_of(truth, edge)
+  spec segment = segment_of(truth.shape, edge)
 
   require tolerance >= 0, tapes.are_firm(tolerance), is_ruler_for(ruler, tapes, tolerance, edge)
-  require truth.winds(winding), tapes.fit(truth, scale, tolerance)
+  require truth.fits(tapes, tolerance)
 
-  claim is_inside(scaled(least, scale), segment), is_inside(segment, scaled(most, scale))
+  claim is_inside(scaled(least, truth.scale), segment),
+    is_inside(segment, scaled(most, truth.scale))
 
   (start, end) = (edge.start.opposite, edge.end.opposite)
-  fitted = Truth { shape: truth, winding, scale }
   prove segment.has_weights()
-  square_is_between(segment.squared_length, tapes.along(edge), scale, tolerance)
-  limits_are_safe(least.start_weight, least.end_weight, tapes, tolerance, start, end, fitted)
-  limits_are_safe(most.end_weight, most.start_weight, tapes, tolerance, end, start, fitted)
+  square_is_between(segment.squared_length, tapes.along(edge), truth.scale, tolerance)
+  limits_are_safe(least.start_weight, least.end_weight, tapes, tolerance, start, end, truth)
+  limits_are_safe(most.end_weight, most.start_weight, tapes, tolerance, end, start, truth)
 }
 
-proof fn exact_lengths_give_the_turn(tapes: Tapes, shape: Shape, corner: Corner) {
-  require tapes.are_firm(0), tapes.fit(shape, 1, 0)
-  claim tapes.trio(corner).heron() == 4 * square_of(shape.turn(corner))
+proof fn exact_lengths_give_the_turn(tapes: Tapes, truth: Truth, corner: Corner) {
+  require tapes.are_firm(0), truth.fits(tapes, 0), truth.scale == 1
+  claim tapes.trio(corner).heron() == 4 * square_of(truth.shape.turn(corner))
 
-  (squares, trio) = (squares_at(shape, corner), tapes.trio(corner))
-  corner_is_taped(tapes, 0, shape, 1, corner)
+  (squares, trio) = (squares_at(truth.shape, corner), tapes.trio(corner))
+  corner_is_taped(tapes, 0, truth, corner)
   square_is_between(squares.a, trio.a, 1, 0)
   square_is_between(squares.b, trio.b, 1, 0)
   square_is_between(squares.c, trio.c, 1, 0)
@@ -292,21 +294,20 @@ pub proof fn exact_lengths_give_the_segment(
   tapes: Tapes,
   tolerance: Int,
   edge: Edge,
-  shape: Shape,
-  winding: Int,
+  truth: Truth,
 ) {
   spec measured = ruler.measured.segment()
-  spec segment = segment_of(shape, edge)
+  spec segment = segment_of(truth.shape, edge)
 
   require tapes.are_firm(0), is_ruler_for(ruler, tapes, tolerance, edge)
-  require shape.winds(winding), tapes.fit(shape, 1, 0)
+  require truth.fits(tapes, 0), truth.scale == 1
 
   claim is_inside(measured, segment), is_inside(segment, measured)
 
   prove segment.has_weights()
-  prove square_of(segment.start_weight) == square_of(shape.turn(edge.start.opposite))
-  edge_is_taped(tapes, 0, shape, 1, edge)
+  prove square_of(segment.start_weight) == square_of(truth.shape.turn(edge.start.opposite))
+  edge_is_taped(tapes, 0, truth, edge)
   square_is_between(segment.squared_length, tapes.along(edge), 1, 0)
-  exact_lengths_give_the_turn(tapes, shape, edge.start.opposite)
+  exact_lengths_give_the_turn(tapes, truth, edge.start.opposite)
   whole_root_is_exact(measured.end_weight, segment.start_weight, segment.end_weight)
 }

@@ -16,7 +16,7 @@ import ./algebra {
   order_scales, product_is_positive, roots_keep_order, square_of, squares_keep_order,
 }
 import ./areas { triangle_has_area }
-import ./tapes { square_is_between }
+import ./tapes { Truth, square_is_between }
 
 // For the corners from the top left around to the bottom left.
 spec data Weights { a: Int, b: Int, c: Int, d: Int }
@@ -117,20 +117,20 @@ proof fn gap_scales(w: Weights, tapes: Tapes, factor: Int) {
   prove gap(w, scaled_squares(tapes, factor)) == gap(w, squares_of(tapes)) * factor
 }
 
-proof fn truth_is_between(tapes: Tapes, tolerance: Int, truth: Shape, scale: Int) {
-  spec squares = true_squares(truth)
+proof fn truth_is_between(tapes: Tapes, tolerance: Int, truth: Truth) {
+  spec squares = true_squares(truth.shape)
 
-  require tolerance >= 0, tapes.are_firm(tolerance), tapes.fit(truth, scale, tolerance)
+  require tolerance >= 0, tapes.are_firm(tolerance), truth.fits(tapes, tolerance)
 
-  claim is_tighter(scaled_squares(stretch(tapes, -tolerance), scale * scale), squares)
-  claim is_tighter(squares, scaled_squares(stretch(tapes, tolerance), scale * scale))
+  claim is_tighter(scaled_squares(stretch(tapes, -tolerance), truth.scale * truth.scale), squares)
+  claim is_tighter(squares, scaled_squares(stretch(tapes, tolerance), truth.scale * truth.scale))
 
-  square_is_between(squares.top, tapes.top, scale, tolerance)
-  square_is_between(squares.right, tapes.right, scale, tolerance)
-  square_is_between(squares.bottom, tapes.bottom, scale, tolerance)
-  square_is_between(squares.left, tapes.left, scale, tolerance)
-  square_is_between(squares.rising, tapes.rising, scale, tolerance)
-  square_is_between(squares.falling, tapes.falling, scale, tolerance)
+  square_is_between(squares.top, tapes.top, truth.scale, tolerance)
+  square_is_between(squares.right, tapes.right, truth.scale, tolerance)
+  square_is_between(squares.bottom, tapes.bottom, truth.scale, tolerance)
+  square_is_between(squares.left, tapes.left, truth.scale, tolerance)
+  square_is_between(squares.rising, tapes.rising, truth.scale, tolerance)
+  square_is_between(squares.falling, tapes.falling, truth.scale, tolerance)
 }
 
 // The part of the gap that lies along the hinge.
@@ -351,35 +351,26 @@ proof fn feet_add_up(tapes: Tapes) {
   flipping_keeps_the_areas(tapes)
 }
 
-pub proof fn fitted_lengths_agree(
-  tapes: Tapes,
-  tolerance: Int,
-  truth: Shape,
-  winding: Int,
-  scale: Int,
-) {
-  require tolerance >= 0,
-    tapes.are_firm(tolerance),
-    truth.winds(winding),
-    tapes.fit(truth, scale, tolerance)
+pub proof fn fitted_lengths_agree(tapes: Tapes, tolerance: Int, truth: Truth) {
+  require tolerance >= 0, tapes.are_firm(tolerance), truth.fits(tapes, tolerance)
   claim agree(tapes, tolerance)
 
   (tight, loose) = (stretch(tapes, -tolerance), stretch(tapes, tolerance))
-  truth_is_between(tapes, tolerance, truth, scale)
+  truth_is_between(tapes, tolerance, truth)
 
-  crossed = crossing(truth, winding)
-  diagonals_cross(truth, winding)
-  true_gap_is_a_square(crossed.a, crossed.b, crossed.c, truth)
+  crossed = crossing(truth.shape, truth.winding)
+  diagonals_cross(truth.shape, truth.winding)
+  true_gap_is_a_square(crossed.a, crossed.b, crossed.c, truth.shape)
 
   // The true gap there is 0, so the tight lengths' is no more.
-  gap_grows(crossed, scaled_squares(tight, scale * scale), true_squares(truth))
-  gap_scales(crossed, tight, scale * scale)
+  gap_grows(crossed, scaled_squares(tight, truth.scale * truth.scale), true_squares(truth.shape))
+  gap_scales(crossed, tight, truth.scale * truth.scale)
   no_gap_reaches(crossed, tight)
 
   if overshoots(loose) {
     w = overlap(loose)
-    true_gap_is_a_square(w.a, w.b, w.c, truth)
-    gap_grows(w, true_squares(truth), scaled_squares(loose, scale * scale))
-    gap_scales(w, loose, scale * scale)
+    true_gap_is_a_square(w.a, w.b, w.c, truth.shape)
+    gap_grows(w, true_squares(truth.shape), scaled_squares(loose, truth.scale * truth.scale))
+    gap_scales(w, loose, truth.scale * truth.scale)
   }
 }
