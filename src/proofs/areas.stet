@@ -2,15 +2,18 @@
 import /src/edge_ideal { Trio, heron }
 import ./algebra { min_scales, product_is_positive, square_of, squares_keep_order }
 
+// The squares of a triangle's three lengths.
+pub spec data SquaredTrio { a: Int, b: Int, c: Int }
+
 // Each of the three squares is between its `low` and its `high`.
-pub spec data Limits { low: Trio, high: Trio }
+pub spec data Limits { low: SquaredTrio, high: SquaredTrio }
 
 pub spec fn limits_of(trio: Trio, tolerance: Int) -> Limits {
   Limits { low: squares(trio, -tolerance), high: squares(trio, tolerance) }
 }
 
-spec fn squares(trio: Trio, change: Int) -> Trio {
-  Trio {
+spec fn squares(trio: Trio, change: Int) -> SquaredTrio {
+  SquaredTrio {
     a: square_of(trio.a + change),
     b: square_of(trio.b + change),
     c: square_of(trio.c + change),
@@ -63,19 +66,19 @@ pub proof fn areas_are_positive(trio: Trio, tolerance: Int) {
   most_is_most(limits_of(trio, t), squares(trio, t))
 }
 
-pub spec fn Limits.has(self, point: Trio) -> Bool {
+pub spec fn Limits.has(self, point: SquaredTrio) -> Bool {
   0 <= @low.a <= point.a <= @high.a
     and 0 <= @low.b <= point.b <= @high.b
     and 0 <= @low.c <= point.c <= @high.c
 }
 
-spec fn is_acute(squares: Trio) -> Bool {
+spec fn is_acute(squares: SquaredTrio) -> Bool {
   squares.a <= squares.b + squares.c
     and squares.b <= squares.c + squares.a
     and squares.c <= squares.a + squares.b
 }
 
-proof fn acute_area_grows(small: Trio, large: Trio) {
+proof fn acute_area_grows(small: SquaredTrio, large: SquaredTrio) {
   require is_acute(small), is_acute(large)
   require small.a <= large.a, small.b <= large.b, small.c <= large.c
   claim heron(small.a, small.b, small.c) <= heron(large.a, large.b, large.c)
@@ -87,7 +90,7 @@ proof fn heron_by_cosines(x: Int, y: Int, z: Int) {
 }
 
 // The angle across from `c` can be a right angle or more while the other two are at their longest.
-proof fn obtuse_is_most(limits: Limits, point: Trio) {
+proof fn obtuse_is_most(limits: Limits, point: SquaredTrio) {
   spec best = max(limits.low.c, limits.high.a + limits.high.b)
 
   require limits.has(point)
@@ -98,7 +101,9 @@ proof fn obtuse_is_most(limits: Limits, point: Trio) {
   mul_monotonic(point.a, limits.high.a, point.b)
 }
 
-spec fn turned(trio: Trio) -> Trio { Trio { a: trio.b, b: trio.c, c: trio.a } }
+spec fn turned(point: SquaredTrio) -> SquaredTrio {
+  SquaredTrio { a: point.b, b: point.c, c: point.a }
+}
 
 // Closing an obtuse angle to a right angle adds to the area.
 proof fn right_angle_adds_area(x: Int, y: Int, z: Int) {
@@ -109,13 +114,13 @@ proof fn right_angle_adds_area(x: Int, y: Int, z: Int) {
   prove heron(x, y, x + y) - heron(x, y, z) == square_of(z - x - y)
 }
 
-proof fn most_is_most(limits: Limits, point: Trio) {
+proof fn most_is_most(limits: Limits, point: SquaredTrio) {
   require limits.has(point)
   claim heron(point.a, point.b, point.c) <= limits.most()
 
   high = limits.high
   if is_acute(high) {
-    closed = Trio {
+    closed = SquaredTrio {
       a: min(point.a, point.b + point.c),
       b: min(point.b, point.c + point.a),
       c: min(point.c, point.a + point.b),
@@ -152,7 +157,7 @@ proof fn least_is_at_an_end(low: Int, middle: Int, high: Int, y: Int, z: Int) {
   }
 }
 
-proof fn least_with_is_least(limits: Limits, point: Trio, x: Int) {
+proof fn least_with_is_least(limits: Limits, point: SquaredTrio, x: Int) {
   require limits.has(point)
   claim limits.least_with(x) <= heron(x, point.b, point.c)
 
@@ -161,7 +166,7 @@ proof fn least_with_is_least(limits: Limits, point: Trio, x: Int) {
   least_is_at_an_end(limits.low.c, point.c, limits.high.c, x, limits.high.b)
 }
 
-proof fn least_is_least(limits: Limits, point: Trio) {
+proof fn least_is_least(limits: Limits, point: SquaredTrio) {
   require limits.has(point)
   claim limits.least() <= heron(point.a, point.b, point.c)
 
@@ -170,8 +175,8 @@ proof fn least_is_least(limits: Limits, point: Trio) {
   least_with_is_least(limits, point, limits.high.a)  // Either end may give the least.
 }
 
-spec fn times(trio: Trio, factor: Int) -> Trio {
-  Trio { a: trio.a * factor, b: trio.b * factor, c: trio.c * factor }
+spec fn times(point: SquaredTrio, factor: Int) -> SquaredTrio {
+  SquaredTrio { a: point.a * factor, b: point.b * factor, c: point.c * factor }
 }
 
 pub spec fn Limits.times(self, factor: Int) -> Limits {
@@ -218,7 +223,7 @@ proof fn most_scales(limits: Limits, factor: Int) {
 }
 
 // `point` has the squares of a true triangle's lengths, which are `factor` times too large.
-pub proof fn area_is_between(limits: Limits, point: Trio, factor: Int) {
+pub proof fn area_is_between(limits: Limits, point: SquaredTrio, factor: Int) {
   require factor > 0, limits.times(factor).has(point)
   claim limits.least() * (factor * factor)
     <= heron(point.a, point.b, point.c)

@@ -1,11 +1,11 @@
 // Why a ruler that's made from six lengths has every true edge between its least and its most.
-import /src/edge_ideal { Tapes, Trio, heron, is_taped_as, segment_of }
+import /src/edge_ideal { Tapes, heron, is_taped_as, segment_of }
 import /src/geometry { Corner, Edge }
 import /src/ideal { Shape, Spot, area, squared_distance }
 import /src/roots { is_floor_sqrt }
 import /src/ruler { Ruler }
 import ./algebra { products_keep_order, roots_keep_order, square_of, squares_keep_order }
-import ./areas { area_is_between, areas_are_positive, limits_of }
+import ./areas { SquaredTrio, area_is_between, areas_are_positive, limits_of }
 import ./segments { is_inside, scaled }
 
 // The weights are `own`, and the root of `own * other` rounded down.
@@ -86,9 +86,9 @@ proof fn herons_formula(a: Spot, b: Spot, c: Spot) {
 }
 
 // The squares of the lengths at a corner.
-spec fn squares_at(shape: Shape, corner: Corner) -> Trio {
+spec fn squares_at(shape: Shape, corner: Corner) -> SquaredTrio {
   (before, own, after) = (shape.at(corner.previous), shape.at(corner), shape.at(corner.next))
-  Trio {
+  SquaredTrio {
     a: squared_distance(before, own),
     b: squared_distance(own, after),
     c: squared_distance(before, after),

@@ -27,8 +27,10 @@ spec fn Weights.are_shares(self) -> Bool {
 
 spec fn Weights.flipped(self) -> Weights { Weights { ..self, b: @d, d: @b } }
 
-// `squares` has the squares of the six lengths.
-spec fn gap(w: Weights, squares: Tapes) -> Int {
+// The squares of the six lengths.
+spec data SquaredTapes { top: Int, right: Int, bottom: Int, left: Int, rising: Int, falling: Int }
+
+spec fn gap(w: Weights, squares: SquaredTapes) -> Int {
   opaque
   w.a * w.b * squares.top
     + w.b * w.c * squares.right
@@ -38,10 +40,10 @@ spec fn gap(w: Weights, squares: Tapes) -> Int {
     - w.a * w.c * squares.falling
 }
 
-spec fn squares_of(tapes: Tapes) -> Tapes { scaled_squares(tapes, 1) }
+spec fn squares_of(tapes: Tapes) -> SquaredTapes { scaled_squares(tapes, 1) }
 
-spec fn scaled_squares(tapes: Tapes, factor: Int) -> Tapes {
-  Tapes {
+spec fn scaled_squares(tapes: Tapes, factor: Int) -> SquaredTapes {
+  SquaredTapes {
     top: square_of(tapes.top) * factor,
     right: square_of(tapes.right) * factor,
     bottom: square_of(tapes.bottom) * factor,
@@ -51,8 +53,8 @@ spec fn scaled_squares(tapes: Tapes, factor: Int) -> Tapes {
   }
 }
 
-spec fn true_squares(shape: Shape) -> Tapes {
-  Tapes {
+spec fn true_squares(shape: Shape) -> SquaredTapes {
+  SquaredTapes {
     top: squared_distance(shape.top_left, shape.top_right),
     right: squared_distance(shape.top_right, shape.bottom_right),
     bottom: squared_distance(shape.bottom_right, shape.bottom_left),
@@ -95,7 +97,7 @@ proof fn diagonals_cross(shape: Shape, winding: Int) {
   claim w.a + w.c == w.b + w.d, offset(w, shape) == Spot { x: 0, y: 0 }
 }
 
-spec fn is_tighter(a: Tapes, b: Tapes) -> Bool {
+spec fn is_tighter(a: SquaredTapes, b: SquaredTapes) -> Bool {
   a.top <= b.top
     and a.right <= b.right
     and a.bottom <= b.bottom
@@ -104,7 +106,7 @@ spec fn is_tighter(a: Tapes, b: Tapes) -> Bool {
     and a.falling >= b.falling
 }
 
-proof fn gap_grows(w: Weights, tight: Tapes, loose: Tapes) {
+proof fn gap_grows(w: Weights, tight: SquaredTapes, loose: SquaredTapes) {
   require w.are_shares(), is_tighter(tight, loose)
   claim gap(w, tight) <= gap(w, loose)
 }
