@@ -21,3 +21,8 @@ pub fn six(lengths: [Positive]) -> Lengths {
   [top, right, bottom, left, rising, falling] = lengths else panic("there are six lengths")
   Lengths { top, right, bottom, left, rising, falling }
 }
+
+// The same outline's six lengths, with each corner named for the one before it.
+pub fn turned<T: Copy>(lengths: [T]) -> List<T> {
+  [lengths[1], lengths[2], lengths[3], lengths[0], lengths[5], lengths[4]]
+}

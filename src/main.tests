@@ -1,16 +1,10 @@
 // These tests run the real main on a simulated machine.
 import server/scenarios { CommandResult, run_command }
-
-fn with_tool(scene: fn()) { scenarios.run(main, autostart: false, scene) }
-
-const sizes = "--sketch 400x300 --spacing 200 --tolerance 2"
-const trapezoid = "1000,3000 3000,3000 4000,0 0,0"
-
-// `corners` go from the top left around to the bottom left.
-fn mural(options: Str, corners: Str) -> CommandResult {
-  [a, b, c, d] = corners.words().list() else panic("there are four corners")
-  run_command("{options} --top-left {a} --top-right {b} --bottom-right {c} --bottom-left {d}")
+import ./command {
+  expect_refusal, least, length_options, most, mural, readme_corners, readme_lengths, readme_sizes,
+  sizes, taped_mural, trapezoid, with_tool,
 }
+import ./helpers { turned }
 
 // These figures were checked separately, by Gaussian elimination on exact fractions.
 test "prints every crossing, row by row" with scenarios {
@@ -84,12 +78,6 @@ test "corners are taken as they're named, even if that turns the mural" with sce
     expect run.exit_code == 0 and run.stderr == ""
     expect run.stdout.lines()[5] == "  0       2       400         0     0.0     0.0    2.9"
   })
-}
-
-fn expect_refusal(run: CommandResult, exit_code: u8, reason: Str) {
-  expect run.exit_code == exit_code
-  expect run.stdout == ""
-  expect run.stderr.contains(reason)
 }
 
 table BadOutline | corners: Str              | reason: Str {
@@ -191,8 +179,6 @@ test "a bad value is refused by its option's name" with scenarios {
 }
 
 test "the largest numbers that can be read don't overflow" with scenarios {
-  most = "9223372036854.775807"
-  least = "-9223372036854.775808"
   with_tool(() => {
     run = mural(
       "--sketch {most}x{most} --spacing 5e12 --tolerance 1e12",
@@ -211,8 +197,6 @@ test "an error of one nanometer still counts in the bound" with scenarios {
     expect run.stdout.lines()[3..5].map(line => line.last_bytes(10)) == ["0.0    0.0", "0.0    0.1"]
   })
 }
-
-const skewed = "40,2950 4120,3080 3985,60 0,0"
 
 test "corners with --edges print the edge list" with scenarios {
   expected = """
@@ -233,7 +217,7 @@ test "corners with --edges print the edge list" with scenarios {
 
     """
   with_tool(() => {
-    run = mural("--sketch 400x300 --spacing 150 --tolerance 0 --edges", skewed)
+    run = mural("--sketch 400x300 --spacing 150 --tolerance 0 --edges", readme_corners)
     expect run == CommandResult { stdout: expected }
   })
 }
@@ -243,9 +227,9 @@ fn largest_bound(run: CommandResult) -> F64 {
   run.stdout.words().list().reversed()[1].to_float() else panic("it comes before the last word")
 }
 
-test "an edge list from corners has bounds under the ticket's ceiling" with scenarios {
+test "README.md's corners give an edge list with no bound over 10 mm" with scenarios {
   with_tool(() => {
-    run = mural("--sketch 400x300 --spacing 150 --tolerance 3 --edges", skewed)
+    run = mural("--sketch 400x300 --spacing 150 --tolerance 3 --edges", readme_corners)
     expect largest_bound(run) <= 10.0
   })
 }
@@ -264,18 +248,6 @@ test "the edge list's columns widen to fit a bound of 1000 mm or more" with scen
   })
 }
 
-// Takes the top, right, bottom, left, rising and falling lengths.
-fn length_options(lengths: Str) -> List<Text> {
-  names = ["top", "right", "bottom", "left", "rising", "falling"]
-  values = lengths.words().list()
-  List.filled_by(6, at => "--{names[at]} {values[at]}")
-}
-
-fn taped_mural(options: Str, lengths: Str) -> CommandResult {
-  run_command("{options} " + length_options(lengths).join(" "))
-}
-
-const tape_sizes = "--sketch 400x300 --spacing 150 --tolerance 3"
 const taped_rectangle = "4000 3000 4000 3000 5000 5000"
 
 test "lengths print the edge list, with or without --edges" with scenarios {
@@ -330,9 +302,10 @@ test "each of six different lengths has its own part in the list" with scenarios
   })
 }
 
-test "an edge list from lengths has bounds under the ticket's ceilings" with scenarios {
+test "README.md's lengths give no bound over 6 mm, and a long frieze's none over 35 mm"
+    with scenarios {
   with_tool(() => {
-    expect largest_bound(taped_mural(tape_sizes, "4082 3023 3985 2950 5144 4890")) <= 6.0
+    expect largest_bound(taped_mural(readme_sizes, readme_lengths)) <= 6.0
 
     frieze = "--sketch 1000x100 --spacing 100 --tolerance 5"
     expect largest_bound(taped_mural(frieze, "20000 2000 20000 2000 20100 20100")) <= 35.0
@@ -350,15 +323,15 @@ table BadLengths | lengths: Str                    | reason: Str {
 test "bad lengths get an explanation and no list" with scenarios {
   bad = each(BadLengths.all)
   with_tool(() => {
-    run = taped_mural(tape_sizes, bad.lengths)
+    run = taped_mural(readme_sizes, bad.lengths)
     expect_refusal(run, 1, bad.reason)
-    expect taped_mural("{tape_sizes} --from-bottom", bad.lengths) == run
+    expect taped_mural("{readme_sizes} --from-bottom", bad.lengths) == run
   })
 }
 
 test "lengths that only just agree are accepted" with scenarios {
   with_tool(() => {
-    expect taped_mural(tape_sizes, "4000 3000 4000 3000 5000 5014").exit_code == 0
+    expect taped_mural(readme_sizes, "4000 3000 4000 3000 5000 5014").exit_code == 0
   })
 }
 
@@ -367,7 +340,7 @@ test "a length that's missing, bad or repeated is refused by its option's name" 
   with_tool(() => {
     for left_out in options {
       name = left_out.cut(' ').0
-      others = "{tape_sizes} " + options.filter(option => option != left_out).join(" ")
+      others = "{readme_sizes} " + options.filter(option => option != left_out).join(" ")
       expect_refusal(run_command(others), 2, "{name} is needed")
       expect_refusal(run_command("{others} {left_out} {left_out}"), 2, "{name} was given twice")
       for value in ["0", "-5"] {
@@ -383,20 +356,18 @@ test "a length that's missing, bad or repeated is refused by its option's name" 
 
 test "corners can't be mixed with lengths" with scenarios {
   with_tool(() => {
-    lengths = length_options("4082 3023 3985 2950 5144 4890")
+    lengths = length_options(readme_lengths)
     for given in lengths + [lengths.join(" ")] {
-      expect_refusal(mural("{tape_sizes} {given}", skewed), 2, "not both")
+      expect_refusal(mural("{readme_sizes} {given}", readme_corners), 2, "not both")
     }
 
     for corner in ["top-left", "top-right", "bottom-right", "bottom-left"] {
-      expect_refusal(taped_mural("{tape_sizes} --{corner} 0,0", taped_rectangle), 2, "not both")
+      expect_refusal(taped_mural("{readme_sizes} --{corner} 0,0", taped_rectangle), 2, "not both")
     }
   })
 }
 
 test "the largest and smallest numbers that can be read give an edge list" with scenarios {
-  most = "9223372036854.775807"
-  least = "-9223372036854.775808"
   options = "--sketch {most}x{most} --spacing 5e12 --tolerance 1e12 --edges"
   with_tool(() => {
     cornered = mural(options, "{least},{least} {most},{least} {most},{most} {least},{most}")
@@ -519,18 +490,18 @@ test "a row that's halfway between two tenths from the bottom goes to the even o
 
 test "--from-bottom with corners needs --edges, once the measurements are all there"
     with scenarios {
-  options = "{tape_sizes} --from-bottom"
+  options = "{readme_sizes} --from-bottom"
   with_tool(() => {
-    expect_refusal(mural(options, skewed), 2, "--from-bottom needs --edges")
+    expect_refusal(mural(options, readme_corners), 2, "--from-bottom needs --edges")
     expect_refusal(run_command("{options} --top-left 0,0"), 2, "--top-right is needed")
-    expect_refusal(mural("{options} --top 4000", skewed), 2, "not both")
+    expect_refusal(mural("{options} --top 4000", readme_corners), 2, "not both")
   })
 }
 
 // The middle row was checked separately, by Heron's formula at the ends of the tolerance.
 test "a bound from the bottom is from the true bottom corner" with scenarios {
   with_tool(() => {
-    run = taped_mural("{tape_sizes} --from-bottom", "4082 3023 3985 2950 5144 4890")
+    run = taped_mural("{readme_sizes} --from-bottom", readme_lengths)
     expect run.stdout.lines()[8..] == [
       "row  sketch y  up left  bound  up right  bound",
       "  2       300      0.0    0.0       0.0    0.0",
@@ -558,8 +529,6 @@ test "a long list from the bottom lines up" with scenarios {
 }
 
 test "the largest numbers that can be read give rows from the bottom" with scenarios {
-  most = "9223372036854.775807"
-  least = "-9223372036854.775808"
   options = "--sketch {most}x{most} --spacing 5e12 --tolerance 1e12 --edges --from-bottom"
   with_tool(() => {
     cornered = mural(options, "{least},{least} {most},{least} {most},{most} {least},{most}")
@@ -789,12 +758,6 @@ test "both left corners need the larger x as measured, by however little" with s
   })
 }
 
-// The same outline, with each corner named for the one before it.
-fn turned(lengths: Str) -> Text {
-  values = lengths.words().list()
-  [1, 2, 3, 0, 5, 4].map(at => values[at]).join(" ")
-}
-
 table BluntCorner | lengths: Str                    | ceiling: F64 {
   of_172_degrees  | "2005 2005 2828 2828 2142 4000" | 70.0
   of_160_degrees  | "2031 2031 2828 2828 2353 4000" | 35.0
@@ -805,9 +768,9 @@ test "bounds near a straight corner are under their ceilings, whichever corner i
   wall = each(BluntCorner.all)
   options = "--sketch 400x300 --spacing 100 --tolerance 3" + each("", " --from-bottom")
   with_tool(() => {
-    var lengths = Text(wall.lengths)
+    var lengths = wall.lengths.words().map(word => Text(word))
     for _ in 0..4 {
-      expect largest_bound(taped_mural(options, lengths)) <= wall.ceiling
+      expect largest_bound(taped_mural(options, lengths.join(" "))) <= wall.ceiling
       lengths = turned(lengths)
     }
   })
@@ -816,20 +779,22 @@ test "bounds near a straight corner are under their ceilings, whichever corner i
 // README.md gives this example.
 test "a mistyped corner gets no warning, but shows in the edge's full length" with scenarios {
   with_tool(() => {
-    for (corners, top) in [(Text(skewed), "4082.1"), (skewed.replace("4120", "4210"), "4172.0")] {
-      run = mural("{tape_sizes} --edges", corners)
+    for (corners, top) in [
+      (Text(readme_corners), "4082.1"),
+      (readme_corners.replace("4120", "4210"), "4172.0"),
+    ] {
+      run = mural("{readme_sizes} --edges", corners)
       expect run.stdout.lines()[6].words().list()[2] == top and run.stderr == ""
     }
   })
 }
 
 test "README.md's examples get no warning" with scenarios {
-  lengths = "4082 3023 3985 2950 5144 4890"
   with_tool(() => {
     runs = [
-      mural(tape_sizes, skewed),
-      taped_mural(tape_sizes, lengths),
-      taped_mural("{tape_sizes} --from-bottom", lengths),
+      mural(readme_sizes, readme_corners),
+      taped_mural(readme_sizes, readme_lengths),
+      taped_mural("{readme_sizes} --from-bottom", readme_lengths),
     ]
     for run in runs { expect run.exit_code == 0 and run.stderr == "" }
   })

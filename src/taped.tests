@@ -1,5 +1,5 @@
 import ./geometry { Positive }
-import ./helpers { six }
+import ./helpers { six, turned }
 
 fn problem(lengths: [Positive], tolerance: Tolerance = 0) -> Problem? {
   _ = TapedOutline(six(lengths), tolerance) catch found { return found }
@@ -60,11 +60,6 @@ test "the ends of the tolerance are included, to the nanometer" {
   expect problem([4003, 3003, 4003, 3003, 4997, 4997], 3) is none
   expect problem([4003, 3003, 4003, 3003, 4997, 4997], 2.999999) == :disagree
   expect problem([4000, 3000, 4000, 3000, 5000, each(4999.999999, 5000.000001)]) == :disagree
-}
-
-// The same outline, with each corner named for the one before it.
-fn turned(lengths: [Positive]) -> List<Positive> {
-  [lengths[1], lengths[2], lengths[3], lengths[0], lengths[5], lengths[4]]
 }
 
 test "the exact lengths of a flat outline disagree if it crosses itself or caves in" {
