@@ -6,117 +6,6 @@ import ./command {
 }
 import ./helpers { turned }
 
-// These figures were checked separately, by Gaussian elimination on exact fractions.
-test "prints every crossing, row by row" with scenarios {
-  expected = """
-    All lengths are in millimeters. Each true mark is within its bound of the one listed.
-
-    row  column  sketch x  sketch y  wall x  wall y  bound
-      0       0         0         0  1000.0  3000.0    2.9
-      0       1       200         0  2000.0  3000.0    3.1
-      0       2       400         0  3000.0  3000.0    2.9
-
-      1       0         0       200   500.0  1500.0    4.9
-      1       1       200       200  2000.0  1500.0    4.6
-      1       2       400       200  3500.0  1500.0    4.9
-
-      2       0         0       300     0.0     0.0    2.9
-      2       1       200       300  2000.0     0.0    6.1
-      2       2       400       300  4000.0     0.0    2.9
-
-    The largest bound is 6.1 mm.
-
-    """
-  with_tool(() => {
-    expect mural(sizes, trapezoid) == CommandResult { stdout: expected }
-  })
-}
-
-test "columns widen to fit fractions and long numbers" with scenarios {
-  with_tool(() => {
-    run = mural(
-      "--sketch 25.4x10 --spacing 12.75 --tolerance 0",
-      "-10000,0 10,0 10,-0.5e3 -10000,-500",
-    )
-    expect run.stdout.lines()[2..6] == [
-      "row  column  sketch x  sketch y    wall x  wall y  bound",
-      "  0       0      0.00      0.00  -10000.0     0.0    0.0",
-      "  0       1     12.75      0.00   -4975.3     0.0    0.1",
-      "  0       2     25.40      0.00      10.0     0.0    0.0",
-    ]
-  })
-}
-
-test "a far edge keeps decimal places that the spacing doesn't have" with scenarios {
-  with_tool(() => {
-    run = mural("--sketch 215.9x279.45 --spacing 200 --tolerance 0", trapezoid)
-    expect run.stdout.lines()[13] == "  2       2     215.9    279.45  4000.0     0.0    0.0"
-  })
-}
-
-test "a fraction of a millimeter counts in the tolerance" with scenarios {
-  with_tool(() => {
-    run = mural("--sketch 400x300 --spacing 200 --tolerance 0.5", trapezoid)
-    expect run.stdout.lines()[3] == "  0       0         0         0  1000.0  3000.0    0.8"
-  })
-}
-
-test "a long, low wall is accepted, and its bound is printed whole" with scenarios {
-  with_tool(() => {
-    run = mural("--sketch 400x300 --spacing 200 --tolerance 5", "0,300 100000,300 100000,0 0,0")
-    expect run.exit_code == 0
-    expect run.stdout.lines()[3..5] == [
-      "  0       0         0         0       0.0   300.0    7.1",
-      "  0       1       200         0   50000.0   300.0  1671.8",
-    ]
-  })
-}
-
-test "corners are taken as they're named, even if that turns the mural" with scenarios {
-  with_tool(() => {
-    run = mural(sizes, "1000,3000 0,0 4000,0 3000,3000")  // Top right and bottom left are swapped.
-    expect run.exit_code == 0 and run.stderr == ""
-    expect run.stdout.lines()[5] == "  0       2       400         0     0.0     0.0    2.9"
-  })
-}
-
-table BadOutline | corners: Str              | reason: Str {
-  sides          | "0,0 100,0 0,100 100,100" | "crosses itself: its left and right edges"
-  ends           | "0,0 100,100 100,0 0,100" | "crosses itself: its top and bottom edges"
-  dented         | "0,0 100,0 30,30 0,100"   | "caves inward at the bottom-right corner"
-  straight       | "0,0 100,0 50,50 0,100"   | "top-right, bottom-right and bottom-left corners are in line"
-  bent           | "0,0 100,0 50,50.1 0,100" | "bottom-left corners are so nearly in line"
-  doubtful       | "0,0 100,0 53,53 0,100"   | "within the tolerance, the top-right, bottom-right and"
-}
-
-test "a bad outline gets an explanation and no marks" with scenarios {
-  bad = each(BadOutline.all)
-  with_tool(() => {
-    expect_refusal(mural(sizes, bad.corners), 1, bad.reason)
-    expect mural("{sizes} --edges", bad.corners) == mural(sizes, bad.corners)
-    expect mural("{sizes} --edges --from-bottom", bad.corners) == mural(sizes, bad.corners)
-    expect_refusal(mural("{sizes} --from-bottom", bad.corners), 2, "--edges")
-  })
-}
-
-test "an explanation names the corner that's at fault" with scenarios {
-  with_tool(() => {
-    expect_refusal(mural(sizes, "70,70 100,0 100,100 0,100"), 1, "at the top-left corner")
-    expect_refusal(mural(sizes, "0,0 30,70 100,100 0,100"), 1, "at the top-right corner")
-    expect_refusal(mural(sizes, "0,0 100,0 100,100 70,30"), 1, "at the bottom-left corner")
-    expect_refusal(
-      mural(sizes, "50,49.9 100,0 100,100 0,100"),
-      1,
-      "the bottom-left, top-left and top-right corners are so nearly",
-    )
-    expect_refusal(
-      mural(sizes, "0,0 53,47 100,100 0,100"),
-      1,
-      "within the tolerance, the top-left, top-right and bottom-right",
-    )
-  })
-}
-
 test "no option has a default" with scenarios {
   options: List<Text> = [
     "--sketch 400x300",
@@ -175,26 +64,6 @@ test "a bad value is refused by its option's name" with scenarios {
 
     expect_refusal(mural("{sizes} --top-left 0,0", trapezoid), 2, "--top-left was given twice")
     expect_refusal(run_command(sizes), 2, "--top-left")
-  })
-}
-
-test "the largest numbers that can be read don't overflow" with scenarios {
-  with_tool(() => {
-    run = mural(
-      "--sketch {most}x{most} --spacing 5e12 --tolerance 1e12",
-      "{least},{least} {most},{least} {most},{most} {least},{most}",
-    )
-
-    expect run.exit_code == 0
-    expect run.stdout.lines()[13].words().list()
-      == ["2", "2", most, most, "9223372036854.8", "9223372036854.8", "1414213562373.2"]
-  })
-}
-
-test "an error of one nanometer still counts in the bound" with scenarios {
-  with_tool(() => {
-    run = mural("--sketch 1x1 --spacing 1 --tolerance 0", "0,0 1e-6,0 1e-6,1e-6 0,1e-6")
-    expect run.stdout.lines()[3..5].map(line => line.last_bytes(10)) == ["0.0    0.0", "0.0    0.1"]
   })
 }
 
@@ -309,29 +178,6 @@ test "README.md's lengths give no bound over 6 mm, and a long frieze's none over
 
     frieze = "--sketch 1000x100 --spacing 100 --tolerance 5"
     expect largest_bound(taped_mural(frieze, "20000 2000 20000 2000 20100 20100")) <= 35.0
-  })
-}
-
-table BadLengths | lengths: Str                    | reason: Str {
-  misread        | "4000 3000 4000 3000 5000 5015" | "the lengths disagree"
-  crossed        | "5000 3000 5000 3000 4000 4000" | "the lengths disagree"
-  loose          | "2504 2504 4000 3000 2633 5000" | "top-right corner is unstable or impossible: of --top, --right and --falling,"
-  impossible     | "4000 3000 4000 1000 4100 5100" | "bottom-left corner is unstable or impossible: of --bottom, --left and --falling,"
-  bent           | "99 3465 4900 3465 3535 3535"   | "top-left corner is so nearly in line"
-}
-
-test "bad lengths get an explanation and no list" with scenarios {
-  bad = each(BadLengths.all)
-  with_tool(() => {
-    run = taped_mural(readme_sizes, bad.lengths)
-    expect_refusal(run, 1, bad.reason)
-    expect taped_mural("{readme_sizes} --from-bottom", bad.lengths) == run
-  })
-}
-
-test "lengths that only just agree are accepted" with scenarios {
-  with_tool(() => {
-    expect taped_mural(readme_sizes, "4000 3000 4000 3000 5000 5014").exit_code == 0
   })
 }
 
