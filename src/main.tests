@@ -68,6 +68,13 @@ test "a bad value is refused by its option's name" with scenarios {
   })
 }
 
+test "a spacing with seven decimal places is refused, and not rounded" with scenarios {
+  with_tool(() => {
+    options = "--sketch 400x300 --spacing 133.3333333 --tolerance 3"
+    expect_refusal(mural(options, "700,2400 4000,3000 4000,0 0,0"), 2, "--spacing")
+  })
+}
+
 test "a length that's missing, bad or repeated is refused by its option's name" with scenarios {
   options = length_options(taped_rectangle)
   with_tool(() => {
@@ -84,6 +91,14 @@ test "a length that's missing, bad or repeated is refused by its option's name" 
         expect_refusal(run_command("{others} {name} {value}"), 2, "mural: {name} ")
       }
     }
+  })
+}
+
+test "a length that's repeated after the others is refused, even with the same value"
+    with scenarios {
+  lengths = length_options(taped_rectangle).join(" ")
+  with_tool(() => {
+    expect_refusal(run_command("{readme_sizes} {lengths} --left 3000"), 2, "--left was given twice")
   })
 }
 

@@ -1,5 +1,5 @@
 // Runs the command, and checks the edge list.
-import server/scenarios { CommandResult }
+import server/scenarios { CommandResult, run_command }
 import /src/command {
   least, most, mural, readme_corners, readme_lengths, readme_sizes, taped_mural, with_tool,
 }
@@ -167,6 +167,32 @@ test "corners with --edges list the rows upward too" with scenarios {
   with_tool(() => {
     options = "--sketch 400x300 --spacing 140 --tolerance 0 --edges --from-bottom"
     run = mural(options, "700,2400 4000,3000 4000,0 0,0")
+    expect run == CommandResult { stdout: expected }
+  })
+}
+
+test "--edges and --from-bottom may be repeated" with scenarios {
+  expected = """
+    All lengths are in millimeters. Each true distance is within its bound of the one listed.
+
+    column  sketch x  along top  bound  along bottom  bound
+         0         0        0.0    0.0           0.0    0.0
+         1       250     1916.6    0.1        2232.1    0.1
+         2       400     3354.1    0.1        4000.0    0.0
+
+    row  sketch y  up left  bound  up right  bound
+      2       300      0.0    0.0       0.0    0.0
+      1       250    487.8    0.1     611.5    0.1
+      0         0   2500.0    0.0    3000.0    0.0
+
+    The largest bound is 0.1 mm.
+
+    """
+  with_tool(() => {
+    run = run_command(
+      "--sketch 400x300 --spacing 250 --tolerance 0 --edges --from-bottom --top-left 700,2400 "
+        + "--top-right 4000,3000 --bottom-right 4000,0 --bottom-left 0,0 --from-bottom --edges"
+    )
     expect run == CommandResult { stdout: expected }
   })
 }

@@ -28,6 +28,33 @@ test "prints every crossing, row by row" with scenarios {
   })
 }
 
+test "corners may be negative and have fractions, with y pointing down" with scenarios {
+  expected = """
+    All lengths are in millimeters. Each true mark is within its bound of the one listed.
+
+    row  column  sketch x  sketch y   wall x   wall y  bound
+      0       0       0.0      0.00  -1200.2  -2800.4    0.8
+      0       1     150.0      0.00    366.6  -2765.6    0.9
+      0       2     215.9      0.00   1050.0  -2750.5    0.8
+
+      1       0       0.0    150.00  -1189.4  -1306.5    1.2
+      1       1     150.0    150.00    388.5  -1279.1    1.2
+      1       2     215.9    150.00   1076.7  -1267.1    1.2
+
+      2       0       0.0    279.45  -1180.0      0.0    0.8
+      2       1     150.0    279.45    407.6     20.9    0.9
+      2       2     215.9    279.45   1100.0     30.0    0.8
+
+    The largest bound is 1.2 mm.
+
+    """
+  with_tool(() => {
+    options = "--sketch 215.9x279.45 --spacing 150 --tolerance 0.5"
+    run = mural(options, "-1200.25,-2800.35 1050,-2750.5 1100,30 -1180,0")
+    expect run == CommandResult { stdout: expected }
+  })
+}
+
 test "corners are taken as they're named, even if that turns the mural" with scenarios {
   with_tool(() => {
     run = mural(sizes, "1000,3000 0,0 4000,0 3000,3000")  // Top right and bottom left are swapped.
@@ -80,6 +107,28 @@ test "a long, low wall is accepted, and its bound is printed whole" with scenari
       "  0       0         0         0       0.0   300.0    7.1",
       "  0       1       200         0   50000.0   300.0  1671.8",
     ]
+  })
+}
+
+test "a bound of 1000 mm or more sticks out, and moves no other cell" with scenarios {
+  expected = """
+    All lengths are in millimeters. Each true mark is within its bound of the one listed.
+
+    row  column  sketch x  sketch y    wall x  wall y  bound
+      0       0         0         0       0.0   200.0    7.1
+      0       1       300         0   75000.0   200.0  1928.2
+      0       2       400         0  100000.0   200.0    7.1
+
+      1       0         0       300       0.0     0.0    7.1
+      1       1       300       300   75000.0     0.0  1928.2
+      1       2       400       300  100000.0     0.0    7.1
+
+    The largest bound is 1928.2 mm.
+
+    """
+  with_tool(() => {
+    run = mural("--sketch 400x300 --spacing 300 --tolerance 5", "0,200 100000,200 100000,0 0,0")
+    expect run == CommandResult { stdout: expected }
   })
 }
 

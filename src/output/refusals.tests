@@ -47,12 +47,29 @@ test "an explanation names the corner that's at fault" with scenarios {
   })
 }
 
+test "a full-size wall is refused if it caves in, or could be unstable within the tolerance"
+    with scenarios {
+  with_tool(() => {
+    expect_refusal(mural(readme_sizes, "0,3000 4000,3000 1500,2000 0,0"), 1, "caves")
+
+    options = "--sketch 400x300 --spacing 150 --tolerance 40 --edges"
+    expect_refusal(mural(options, "0,0 3000,0 1600,1600 0,3000"), 1, "within the tolerance")
+  })
+}
+
 test "bad lengths get an explanation and no list" with scenarios {
   bad = each(BadLengths.all)
   with_tool(() => {
     run = taped_mural(readme_sizes, bad.lengths)
     expect_refusal(run, 1, bad.reason)
     expect taped_mural("{readme_sizes} --from-bottom", bad.lengths) == run
+  })
+}
+
+test "lengths with a very short top are refused as nearly in line" with scenarios {
+  with_tool(() => {
+    options = "--sketch 400x300 --spacing 150 --tolerance 1"
+    expect_refusal(taped_mural(options, "90 3465 4900 3465 3528 3528"), 1, "nearly in line")
   })
 }
 
