@@ -91,27 +91,25 @@ expect_loss_is_reported "$PROGRAM" --help
 expect_loss_is_reported "$PROGRAM" -h
 
 # A reader that has seen enough ends the program quietly, as it would any other command.
-{ print_marks 0.000001 2> err || echo "$?" > code; } | head -n 4 > out
-expect_text out '1000.0  3000.0    2.9'
-test "$(cat code)" -eq 141
-test ! -s err
+# Takes how many lines to read, some text that they have, and then the command.
+expect_quiet_end() {
+  line_count=$1
+  text=$2
+  shift 2
+  rm -f code
+  { "$@" 2> err || echo "$?" > code; } | head -n "$line_count" > out
+  expect_text out "$text"
+  test "$(cat code)" -eq 141
+  test ! -s err
+}
 
-rm code
-{ print_edges 0.000001 2> err || echo "$?" > code; } | head -n 4 > out
-expect_text out 'along bottom'
-test "$(cat code)" -eq 141
-test ! -s err
+expect_quiet_end 4 '1000.0  3000.0    2.9' print_marks 0.000001
+expect_quiet_end 4 'along bottom' print_edges 0.000001
 
 # This sketch has 10^12 rows, so they can't be worked out from the top and then turned around.
-rm code
-{
+expect_quiet_end 8 '1000000000000  1000000.000000      0.0    0.0       0.0    0.0' \
   timeout 60 "$PROGRAM" --sketch 0.000001x1e6 --spacing 0.000001 --tolerance 2 --from-bottom \
-    --top 2200 --right 2600 --bottom 4200 --left 2600 --rising 4000 --falling 4000 2> err ||
-    echo "$?" > code
-} | head -n 8 > out
-expect_text out '1000000000000  1000000.000000      0.0    0.0       0.0    0.0'
-test "$(cat code)" -eq 141
-test ! -s err
+  --top 2200 --right 2600 --bottom 4200 --left 2600 --rising 4000 --falling 4000
 
 with_joined_errors() { "$@" 2>&1; }
 with_closed_errors() { "$@" 2>&-; }
