@@ -1,7 +1,7 @@
 // Compares what the command prints with a textbook solution: eight linear equations for the matrix,
 // solved in floating point. It shares no code or formula with the program.
 import server/scenarios { CommandResult, run_command }
-import ./main
+import ./command { with_tool }
 
 // This covers the model's own rounding. It's a ten-thousandth of the 0.1 mm that's printed.
 const float_error = 0.00001
@@ -31,14 +31,18 @@ fn solve(corners: [F64]) -> List<F64> {
   rows.map(row => row[8])
 }
 
+// Where the matrix puts the point that's at these fractions of the sketch's width and height.
+fn mapped(m: [F64], u: F64, v: F64) -> (F64, F64) {
+  weight = m[6] * u + m[7] * v + 1.0
+  ((m[0] * u + m[1] * v + m[2]) / weight, (m[3] * u + m[4] * v + m[5]) / weight)
+}
+
 // One line of the table. `u` and `v` are fractions of the sketch's width and height.
 data Printed { u: F64, v: F64, x: F64, y: F64, bound: F64 }
 
 // How far the matrix's mark is from the printed one, in x and in y.
 fn miss(m: [F64], mark: Printed) -> (F64, F64) {
-  weight = m[6] * mark.u + m[7] * mark.v + 1.0
-  x = (m[0] * mark.u + m[1] * mark.v + m[2]) / weight
-  y = (m[3] * mark.u + m[4] * mark.v + m[5]) / weight
+  (x, y) = mapped(m, mark.u, mark.v)
   (x - mark.x, y - mark.y)
 }
 
@@ -70,18 +74,25 @@ fn nanometers(text: Str) -> Int {
   (float(text) * 1e6).round().to_int() else panic("it's small")
 }
 
+data Grid { width: (Side, Fraction), height: (Side, Fraction), spacing: (Spacing, Fraction) }
+
+data Tolerance { whole: Millimeters, fraction: Fraction }
+
+fn Tolerance.millimeters(self) -> F64 { float(typed(@whole, @fraction)) }
+
+// Lengths that are rounded to a nanometer need a tolerance of at least that.
+fn Tolerance.for_tape(self) -> Tolerance {
+  if @millimeters() > 0.0 { self } else { Tolerance { whole: 0, fraction: [0, 0, 0, 0, 0, 1] } }
+}
+
 // A 4 by 3 m wall with its corners moved. That always leaves it sound, so a refusal fails the test.
-data Job {
-  width: (Side, Fraction),
-  height: (Side, Fraction),
-  spacing: (Spacing, Fraction),
-  tolerance: (Millimeters, Fraction),
+data SkewedWall {
   skews: [(Skew, Fraction); 8],
   is_reversed: [Bool; 2],  // whether x, and y, point the other way
 }
 
-// The eight coordinates, as they're typed.
-fn Job.corners(self) -> List<Text> {
+// Each corner's x and y, from the top left around to the bottom left.
+fn SkewedWall.typed_corners(self) -> List<Text> {
   rectangle = [0, 0, 4000, 0, 4000, 3000, 0, 3000]
   List.filled_by(8, at => {
     (skew, fraction) = @skews[at]
@@ -90,68 +101,122 @@ fn Job.corners(self) -> List<Text> {
   })
 }
 
+fn SkewedWall.corners(self) -> List<F64> { @typed_corners().map(text => float(text)) }
+
 // True corners that are off by these percentages of the tolerance.
-fn Job.true_corners(self, errors: [Percent]) -> List<F64> {
-  tolerance = float(typed(@tolerance.0, @tolerance.1))
-  var corners = @corners().map(text => float(text))
-  for at, error in errors { corners[at] += F64(error) * tolerance / 100.0 }
+fn SkewedWall.true_corners(self, tolerance: Tolerance, errors: [Percent]) -> List<F64> {
+  var corners = @corners()
+  for at, error in errors { corners[at] += F64(error) * tolerance.millimeters() / 100.0 }
   corners
 }
 
-fn Job.true_matrix(self, errors: [Percent]) -> List<F64> { solve(@true_corners(errors)) }
-
-fn Job.corner_options(self) -> Text {
-  corners = @corners()
-  "--top-left {corners[0]},{corners[1]} --top-right {corners[2]},{corners[3]} "
-    + "--bottom-right {corners[4]},{corners[5]} --bottom-left {corners[6]},{corners[7]}"
+// `from` and `to` are where its two corners' x come among the eight coordinates.
+table Tape | from: Int | to: Int {
+  top      | 0         | 2
+  right    | 2         | 4
+  bottom   | 4         | 6
+  left     | 6         | 0
+  rising   | 6         | 2
+  falling  | 0         | 4
 }
 
-fn Job.output(self, measurements: Str) -> Text {
-  arguments = "--sketch {typed(@width.0, @width.1)}x{typed(@height.0, @height.1)} "
-    + "--spacing {typed(@spacing.0, @spacing.1)} --tolerance {typed(@tolerance.0, @tolerance.1)} "
-    + measurements
+// The corners as a tape gives them, off by these percentages of the tolerance.
+fn typed_lengths(corners: [F64], tolerance: Tolerance, errors: [Percent]) -> List<Text> {
+  // This leaves room to round each length to a nanometer.
+  reach = tolerance.millimeters() - 0.000001
+  Tape.all.map(tape => {
+    (a, b) = (tape.from, tape.to)
+    length = (corners[a] - corners[b]).hypot(corners[a + 1] - corners[b + 1])
+    (length + F64(errors[Int(tape)]) * reach / 100.0).to_fixed(6)
+  })
+}
 
+// Eight coordinates or six lengths, as they're typed.
+type Measurements = corners(List<Text>) | lengths(List<Text>)
+
+data Command {
+  grid: Grid,
+  tolerance: Tolerance,
+  measurements: Measurements,
+  edges: Bool = false,
+  from_bottom: Bool = false,
+}
+
+fn corner_command(
+  grid: Grid,
+  tolerance: Tolerance,
+  wall: SkewedWall,
+  edges: Bool = false,
+) -> Command {
+  Command { grid, tolerance, measurements: :corners(wall.typed_corners()), edges }
+}
+
+fn taped_command(grid: Grid, tolerance: Tolerance, corners: [F64], errors: [Percent]) -> Command {
+  Command { grid, tolerance, measurements: :lengths(typed_lengths(corners, tolerance, errors)) }
+}
+
+fn Measurements.options(self) -> Text {
+  match self {
+    :corners(corners) =>
+      "--top-left {corners[0]},{corners[1]} --top-right {corners[2]},{corners[3]} "
+        + "--bottom-right {corners[4]},{corners[5]} --bottom-left {corners[6]},{corners[7]}"
+    :lengths(lengths) => Tape.all.map(tape => "--{tape.name} {lengths[Int(tape)]}").join(" ")
+  }
+}
+
+// This has to be called inside `with_tool`.
+fn Command.run(self) -> CommandResult {
+  Grid { width, height, spacing } = @grid
+  var arguments = "--sketch {typed(width.0, width.1)}x{typed(height.0, height.1)} "
+    + "--spacing {typed(spacing.0, spacing.1)} "
+    + "--tolerance {typed(@tolerance.whole, @tolerance.fraction)} {@measurements.options()}"
+  if @edges { arguments.add(" --edges") }
+  if @from_bottom { arguments.add(" --from-bottom") }
+  run_command(arguments)
+}
+
+// Expects exit code 0 and just the right warnings, and returns the table or the list.
+fn Command.run_and_check_warnings(self) -> Text {
   var run = CommandResult {}
-  scenarios.run(main.main, autostart: false, () => {
-    run = run_command(arguments)
-    expect run.exit_code == 0
-      and run.stderr == corner_warning(arguments) + length_warnings(arguments)
+  with_tool(() => {
+    run = @run()
+    expect run.exit_code == 0 and run.stderr == @expected_warnings()
   })
 
   run.stdout
 }
 
-fn value_of(arguments: Str, option: Str) -> Text? {
-  words = arguments.words().list()
-  words[try words.find(option) + 1]
+fn Command.expected_warnings(self) -> Text {
+  match @measurements {
+    :corners(corners) => corner_warning(corners)
+    :lengths(lengths) => @length_warnings(lengths)
+  }
 }
 
-fn corner_warning(arguments: Str) -> Text {
-  for level in ["top", "bottom"] {
-    left = value_of(arguments, "--{level}-left") else return ""
-    right = value_of(arguments, "--{level}-right") else return ""
-    if float(left.cut(',').0) <= float(right.cut(',').0) { return "" }
-  }
+fn corner_warning(corners: [Text]) -> Text {
+  [top_left, top_right, bottom_right, bottom_left] =
+    [0, 2, 4, 6].map(at => float(corners[at])) else panic("there are four corners")
+  if top_left <= top_right or bottom_left <= bottom_right { return "" }
 
   "mural: the left corners have the larger x: if x runs to the right, the mural will be mirrored "
     + "or upside down\n"
 }
 
 // Runs the same command again, with each length longer and shorter by 20 times the tolerance.
-fn length_warnings(arguments: Str) -> Text {
-  slip = 20.0 * float(value_of(arguments, "--tolerance") else panic("it has no default"))
+fn Command.length_warnings(self, lengths: [Text]) -> Text {
+  slip = 20.0 * @tolerance.millimeters()
   if slip == 0.0 { return "" }
 
   var warnings = ""
-  for option in ["--top", "--right", "--bottom", "--left", "--rising", "--falling"] {
-    given = value_of(arguments, option) else continue
+  for at, tape in Tape.all {
     is_unchecked = [slip, -slip].any(change => {
-      slipped = (float(given) + change).to_fixed(6)
-      run_command(arguments.replace("{option} {given}", "{option} {slipped}")).exit_code == 0
+      var slipped = copy lengths[..]
+      slipped[at] = (float(lengths[at]) + change).to_fixed(6)
+      Command { ..self, measurements: :lengths(slipped) }.run().exit_code == 0
     })
 
     if is_unchecked {
-      warnings.add("mural: tape {option} twice: the other lengths hardly check it\n")
+      warnings.add("mural: tape --{tape.name} twice: the other lengths hardly check it\n")
     }
   }
 
@@ -170,12 +235,12 @@ fn grid_lines(length: Int, spacing: Int) -> List<Int> {
 }
 
 // Runs the command, and expects each crossing once and in order, with nothing else in the table.
-fn Job.printed_marks(self) -> List<Printed> {
-  width = nanometers(typed(@width.0, @width.1))
-  height = nanometers(typed(@height.0, @height.1))
-  spacing = nanometers(typed(@spacing.0, @spacing.1))
+fn Command.printed_marks(self) -> List<Printed> {
+  width = nanometers(typed(@grid.width.0, @grid.width.1))
+  height = nanometers(typed(@grid.height.0, @grid.height.1))
+  spacing = nanometers(typed(@grid.spacing.0, @grid.spacing.1))
   lines =
-    @output(@corner_options()).lines().filter(line => not line.is_empty()).map(line => Text(line))
+    @run_and_check_warnings().lines().filter(line => not line.is_empty()).map(line => Text(line))
 
   var marks = List<Printed>(), largest_bound = 0.0
   for row, down in grid_lines(height, spacing) {
@@ -201,32 +266,39 @@ fn Job.printed_marks(self) -> List<Printed> {
   marks
 }
 
-test "each printed mark is the measured corners' mark, to the nearest tenth" (job: Job)
-    with scenarios {
-  measured = job.true_matrix([0; 8])
-  for mark in job.printed_marks() {
+test "each printed mark is the measured corners' mark, to the nearest tenth" (
+  grid: Grid,
+  tolerance: Tolerance,
+  wall: SkewedWall,
+) with scenarios {
+  measured = solve(wall.corners())
+  for mark in corner_command(grid, tolerance, wall).printed_marks() {
     (x, y) = miss(measured, mark)
     expect max(x.abs(), y.abs()) <= 0.05 + float_error
   }
 }
 
 test "true corners within the tolerance keep each mark within its bound" (
-  job: Job,
+  grid: Grid,
+  tolerance: Tolerance,
+  wall: SkewedWall,
   trials: [[Percent; 8]; 10],
 ) with scenarios {
-  marks = job.printed_marks()
+  marks = corner_command(grid, tolerance, wall).printed_marks()
   for errors in trials {
-    truth = job.true_matrix(errors)
+    truth = solve(wall.true_corners(tolerance, errors))
     for mark in marks { expect distance(truth, mark) <= mark.bound + float_error }
   }
 }
 
-test "each bound is the worst case, rounded up" (job: Job) with scenarios {
+test "each bound is the worst case, rounded up" (grid: Grid, tolerance: Tolerance, wall: SkewedWall)
+    with scenarios {
   truths = List.filled_by(256, bits => {
-    job.true_matrix(List.filled_by(8, at => if (bits >> at) % 2 == 0 { -100 } else { 100 }))
+    errors: List<Percent> = List.filled_by(8, at => if (bits >> at) % 2 == 0 { -100 } else { 100 })
+    solve(wall.true_corners(tolerance, errors))
   })
 
-  for mark in job.printed_marks() {
+  for mark in corner_command(grid, tolerance, wall).printed_marks() {
     worst = truths.map(truth => distance(truth, mark)).max() else panic("there are 256")
     expect worst - float_error <= mark.bound < worst + 0.1 + float_error
   }
@@ -236,15 +308,20 @@ test "each bound is the worst case, rounded up" (job: Job) with scenarios {
 // `u` and `v` are where the line meets that edge of the sketch.
 data Listed { from: Int, u: F64, v: F64, distance: F64, bound: F64 }
 
+// The edge list's opening, columns, rows and closing. The warnings are checked too.
+fn Command.list_sections(self, from_bottom: Bool) -> List<Text> {
+  list = Command { ..self, from_bottom }.run_and_check_warnings()
+  list.split_text("\n\n").map(section => Text(section))
+}
+
 // Runs the command, and expects each line once and in order, with nothing else in the list.
-fn Job.listed_distances(self, measurements: Str, from_bottom: Bool) -> List<Listed> {
-  spacing = nanometers(typed(@spacing.0, @spacing.1))
-  flag = if from_bottom { " --from-bottom" } else { "" }
-  sections = @output(measurements + flag).split_text("\n\n").map(section => Text(section))
+fn Command.listed_distances(self, from_bottom: Bool) -> List<Listed> {
+  spacing = nanometers(typed(@grid.spacing.0, @grid.spacing.1))
+  sections = @list_sections(from_bottom)
   expect sections.size == 4
 
   var listed = List<Listed>()
-  for axis, (whole, fraction) in [@width, @height] {
+  for axis, (whole, fraction) in [@grid.width, @grid.height] {
     side = nanometers(typed(whole, fraction))
     lines = sections[1 + axis].lines()
     expect lines.size == 1 + grid_lines(side, spacing).size
@@ -284,94 +361,78 @@ fn Job.listed_distances(self, measurements: Str, from_bottom: Bool) -> List<List
 
 // How far the distance for these corners is from the listed one.
 fn distance_error(corners: [F64], end: Listed) -> F64 {
-  (x, y) = (corners[2 * end.from], corners[2 * end.from + 1])
-  from = Printed { u: end.u, v: end.v, x, y, bound: 0.0 }
-  (distance(solve(corners), from) - end.distance).abs()
-}
-
-fn Job.length_options(self, errors: [Percent]) -> Text {
-  length_options(@true_corners([0; 8]), float(typed(@tolerance.0, @tolerance.1)), errors)
-}
-
-// The corners as a tape gives them, off by these percentages of the tolerance.
-fn length_options(corners: [F64], tolerance: F64, errors: [Percent]) -> Text {
-  // This leaves room to round each length to a nanometer.
-  reach = tolerance - 0.000001
-  tapes = [
-    ("top", 0, 2),
-    ("right", 2, 4),
-    ("bottom", 4, 6),
-    ("left", 6, 0),
-    ("rising", 6, 2),
-    ("falling", 0, 4),
-  ]
-  List
-    .filled_by(6, at => {
-      (name, a, b) = tapes[at]
-      length = (corners[a] - corners[b]).hypot(corners[a + 1] - corners[b + 1])
-      "--{name} {(length + F64(errors[at]) * reach / 100.0).to_fixed(6)}"
-    })
-    .join(" ")
+  (x, y) = mapped(solve(corners), end.u, end.v)
+  ((x - corners[2 * end.from]).hypot(y - corners[2 * end.from + 1]) - end.distance).abs()
 }
 
 fn at_the_limits(errors: [Percent]) -> List<Percent> { errors.map(error => error.sign() * 100) }
 
-test "each distance from corners is the measured corners' distance, to the nearest tenth" (job: Job)
-    with scenarios {
-  for end in job.listed_distances("--edges {job.corner_options()}", each(false, true)) {
-    expect distance_error(job.true_corners([0; 8]), end) <= 0.05 + float_error
+test "each distance from corners is the measured corners' distance, to the nearest tenth" (
+  grid: Grid,
+  tolerance: Tolerance,
+  wall: SkewedWall,
+) with scenarios {
+  command = corner_command(grid, tolerance, wall, edges: true)
+  for end in command.listed_distances(from_bottom: each(false, true)) {
+    expect distance_error(wall.corners(), end) <= 0.05 + float_error
   }
 }
 
 test "true corners within the tolerance keep each distance within its bound" (
-  job: Job,
+  grid: Grid,
+  tolerance: Tolerance,
+  wall: SkewedWall,
   trials: [[Percent; 8]; 10],
 ) with scenarios {
-  listed = job.listed_distances("--edges {job.corner_options()}", each(false, true))
+  command = corner_command(grid, tolerance, wall, edges: true)
+  listed = command.listed_distances(from_bottom: each(false, true))
   for errors in trials {
-    for truth in [job.true_corners(errors), job.true_corners(at_the_limits(errors))] {
+    for percentages in [copy errors[..], at_the_limits(errors)] {
+      truth = wall.true_corners(tolerance, percentages)
       for end in listed { expect distance_error(truth, end) <= end.bound + float_error }
     }
   }
 }
 
-// Lengths that are rounded to a nanometer need a tolerance of at least that.
-fn Job.for_tape(self) -> Job {
-  if float(typed(@tolerance.0, @tolerance.1)) > 0.0 { return self }
-  Job { ..self, tolerance: (0, [0, 0, 0, 0, 0, 1]) }
-}
-
-test "each distance from an outline's own lengths is its distance, to the nearest tenth" (job: Job)
-    with scenarios {
-  taped = job.for_tape()
-  for end in taped.listed_distances(taped.length_options([0; 6]), each(false, true)) {
-    expect distance_error(job.true_corners([0; 8]), end) <= 0.05 + float_error
+test "each distance from an outline's own lengths is its distance, to the nearest tenth" (
+  grid: Grid,
+  tolerance: Tolerance,
+  wall: SkewedWall,
+) with scenarios {
+  command = taped_command(grid, tolerance.for_tape(), wall.corners(), [0; 6])
+  for end in command.listed_distances(from_bottom: each(false, true)) {
+    expect distance_error(wall.corners(), end) <= 0.05 + float_error
   }
 }
 
 test "lengths within the tolerance are accepted, and keep each distance within its bound" (
-  job: Job,
+  grid: Grid,
+  tolerance: Tolerance,
+  wall: SkewedWall,
   errors: [Percent; 6],
 ) with scenarios {
-  taped = job.for_tape()
   from_bottom = each(false, true)
-  for lengths in [taped.length_options(errors), taped.length_options(at_the_limits(errors))] {
-    for end in taped.listed_distances(lengths, from_bottom) {
-      expect distance_error(job.true_corners([0; 8]), end) <= end.bound + float_error
+  for percentages in [copy errors[..], at_the_limits(errors)] {
+    command = taped_command(grid, tolerance.for_tape(), wall.corners(), percentages)
+    for end in command.listed_distances(from_bottom) {
+      expect distance_error(wall.corners(), end) <= end.bound + float_error
     }
   }
 }
 
 // The lengths here seldom agree exactly, so there's no one outline to compare with.
 test "a row is at the same place from either end, and the columns don't change" (
-  job: Job,
+  grid: Grid,
+  tolerance: Tolerance,
+  wall: SkewedWall,
   errors: [Percent; 6],
 ) with scenarios {
-  taped = job.for_tape()
-  measurements = each("--edges {taped.corner_options()}", taped.length_options(errors))
-  downward = taped.output(measurements).split_text("\n\n").map(section => Text(section))
-  upward =
-    taped.output("{measurements} --from-bottom").split_text("\n\n").map(section => Text(section))
+  command = each(
+    corner_command(grid, tolerance.for_tape(), wall, edges: true),
+    taped_command(grid, tolerance.for_tape(), wall.corners(), errors),
+  )
+  downward = command.list_sections(from_bottom: false)
+  upward = command.list_sections(from_bottom: true)
   expect upward[..2] == downward[..2]
 
   down_rows = downward[2].lines()[1..].map(line => line.words().list())
@@ -405,12 +466,13 @@ test "on a wall of any shape, just the unchecked lengths get a warning" (
   tolerance: Millimeters,
   errors: [Percent; 6],
 ) with scenarios {
-  arguments = "--sketch 400x300 --spacing 400 --tolerance {tolerance} "
-    + length_options(wall.corners(), F64(tolerance), errors)
-  scenarios.run(main.main, autostart: false, () => {
-    run = run_command(arguments)
+  grid = Grid { width: (120, []), height: (90, []), spacing: (120, []) }
+  command =
+    taped_command(grid, Tolerance { whole: tolerance, fraction: [] }, wall.corners(), errors)
+  with_tool(() => {
+    run = command.run()
     if run.exit_code == 0 {
-      expect run.stderr == length_warnings(arguments)
+      expect run.stderr == command.expected_warnings()
     } else {
       expect run.exit_code == 1 and run.stderr.lines().size == 1
     }
@@ -482,22 +544,15 @@ test "near a straight corner, the bounds hold, and none is over three times the 
 }
 
 fn expect_close_bounds(wall: BluntWall, errors: [Percent], from_bottom: Bool) {
-  // This only gives the grid and the tolerance.
-  job = Job {
-    width: (120, []),
-    height: (90, []),
-    spacing: (30, []),
-    tolerance: (1, []),
-    skews: [(0, []); 8],
-    is_reversed: [false; 2],
-  }
-
-  lengths = length_options(wall.corners(), 1.0, errors)
-  listed = job.listed_distances(lengths, from_bottom)
-  measured = lengths.words().filter_map(word => word.to_float())
+  grid = Grid { width: (120, []), height: (90, []), spacing: (30, []) }
+  tolerance = Tolerance { whole: 1, fraction: [] }
+  lengths = typed_lengths(wall.corners(), tolerance, errors)
+  command = Command { grid, tolerance, measurements: :lengths(lengths) }
+  listed = command.listed_distances(from_bottom)
+  measured = lengths.map(length => float(length))
 
   var worst = 0.0
-  for truth in outlines_at_the_limits(measured, 1.0) + [wall.corners()] {
+  for truth in outlines_at_the_limits(measured, tolerance.millimeters()) + [wall.corners()] {
     for end in listed {
       error = distance_error(truth, end)
       expect error <= end.bound + float_error
