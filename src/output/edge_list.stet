@@ -11,6 +11,7 @@ import ./layout { closing, sketch_text, table_line, widen }
 // Prints the list a line at a time, so that a grid of any size fits in memory.
 pub fn print_edges(edges: Edges, sketch: Sketch, spacing: Positive, from_bottom: Bool) {
   claim never panics except ["deep recursion"]
+  claim fails == (io.write_stdout failed _)
   claim if succeeds {
     io.printed() == whole_list(edges, sketch, spacing, from_bottom)
   }
@@ -83,6 +84,7 @@ fn rows(edges: Edges, sketch: Sketch, spacing: Positive, from_bottom: Bool) -> S
 fn print_section(section: Section) -> Tenths {
   spec family = section.family()
   claim never panics except ["deep recursion"]
+  claim fails == (io.write_stdout failed _)
   claim if succeeds { io.printed() == family.whole_text(section.widths()) }
   claim if succeeds { result.units == family.largest(family.count()) }
 
