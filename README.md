@@ -1,16 +1,40 @@
 # mural
 
-Tells you where to chalk each crossing of a sketch's grid on a wall area that isn't a rectangle, and
-how far off each mark can be. It uses the homography, or perspective mapping, that takes the sketch's
-four corners to the four that you measured. With only a tape and a chalk line, give it
-[six lengths](#with-a-tape-alone) instead, and it tells you where to mark the edges.
+This command helps you copy a gridded sketch onto a flat wall area that isn't a rectangle. You give it the
+sketch's size, the grid's spacing and your measurements of the wall. It tells you where to chalk the grid,
+and gives each mark a bound, which is how far off that mark can be. It uses the homography, or perspective
+mapping, that takes the sketch's four corners to the wall's.
 
-Build it with `stet build`, which writes tmp/main. Then:
+## Corners or lengths?
+You can measure the wall in either of two ways.
+
+- **Use [four corners](#from-four-corners)** if you can measure along a level and a plumb line from one
+  origin. You get a table with the position of every crossing of the grid. Nothing checks the corners
+  against each other.
+- **Use [six lengths](#from-six-lengths)** if you only have a tape and a chalk line. You get an edge list,
+  which says where to mark the four edges so that you can snap the lines between them. The lengths partly
+  check each other.
+
+If you have corners but would rather snap lines, add `--edges` to get the edge list in place of the table.
+Give all four corners or all six lengths, and not some of each. Either way, read about the
+[slips that can pass the checks](#slips-that-can-pass-the-checks) before you chalk.
+
+## Running it
+Build the program with `stet build`, which writes tmp/main. `tmp/main --help` lists its options. All lengths
+are in millimeters, with up to six decimal places. Every job needs these three options:
+
+- `--sketch` is the sketch's width and height.
+- `--spacing` is the distance between the grid's lines. It's measured on the sketch, from its top left. The
+  right and bottom edges are always lines. Rows and columns count from 0.
+- `--tolerance` is how far off each corner's x, each corner's y or each length may be. It may be 0.
+
+### From four corners
+Each corner is X,Y from any one origin, along a level x and a plumb y. y may point up or down.
 
     tmp/main --sketch 400x300 --spacing 150 --tolerance 3 \
       --top-left 40,2950 --top-right 4120,3080 --bottom-right 3985,60 --bottom-left 0,0
 
-prints:
+That prints the table of marks:
 
     All lengths are in millimeters. Each true mark is within its bound of the one listed.
 
@@ -32,32 +56,17 @@ prints:
 
     The largest bound is 7.0 mm.
 
-- All lengths are in millimeters, with up to six decimal places.
-- Each corner is X,Y from any one origin, along a level x and a plumb y. y may point up or down. The
-  marks use the same origin and axes.
-- Check each corner's name. Swapped names can mirror or turn the mural, and only some swaps get a
-  [warning](#warnings).
-- `--spacing` is measured on the sketch, from its top left. The right and bottom edges are always lines.
-- `--tolerance` is how far off each corner's x and each corner's y may be.
-- `bound` is a straight-line distance from the listed position. It takes the wall to be flat, and
-  doesn't cover the error of your own tape as you chalk the mark.
-- **Nothing checks the corners against each other.** A mistyped or misread corner just makes another
-  wall, and the bounds don't cover that. Type 4210 for 4120 above, and a mark moves by 67.5 mm, with a
-  bound of 6.5. So tape the four edges, and compare them with the full lengths that `--edges` lists, in
-  the last line of its columns and of its rows. With that slip, the top is listed as 4172.0, and tapes
-  as 4082.
+Chalk each crossing at its `wall x` and `wall y`, which use the same origin and axes as your corners. Its
+`bound` is a straight-line distance from that position.
 
-It exits with 1 if the outline is refused, 2 for a wrong option, and 3 if the output couldn't be written.
-If a pipe's reader stops early, as `head` does, it ends quietly with 141.
-
-## With a tape alone
+### From six lengths
 Tape the four edges and both diagonals. `--rising` runs from the bottom left to the top right, and
-`--falling` is the other.
+`--falling` is the other diagonal. Each length has to be above 0.
 
     tmp/main --sketch 400x300 --spacing 150 --tolerance 3 \
       --top 4082 --right 3023 --bottom 3985 --left 2950 --rising 5144 --falling 4890
 
-prints the edge list:
+That prints the edge list:
 
     All lengths are in millimeters. Each true distance is within its bound of the one listed.
 
@@ -76,14 +85,7 @@ prints the edge list:
 
 Mark each column along the top and bottom edges, from their left corners, and each row down the left and
 right edges, from their top corners. Then snap a line between each pair of marks.
-
-- Each length has to be above 0, and `--tolerance` is how far off each may be.
-- Give all six lengths or all four corners, and not some of each.
-- Corners print this list too, in place of the marks, if you add `--edges`. With lengths it changes nothing.
-- `bound` is along the true edge, from its true corner. It takes the outline to be flat and convex.
-- **Tape a long wall's short sides twice.** The diagonals hardly depend on them, so the check that the
-  lengths agree can miss a misread one, and the bounds don't cover that. On a wall of 20 by 2 m, at a
-  tolerance of 5 mm, a side that's read as 2100 is accepted, with a [warning](#warnings).
+A `bound` is measured along the true edge, from its true corner.
 
 ### Working up from the ground
 Add `--from-bottom` to measure the rows up the left and right edges, from their bottom corners. The rows
@@ -101,17 +103,28 @@ of the list above become:
 - `bound` is from the true bottom corner, so it can differ from the row's bound from the top.
 - With corners it needs `--edges`. Without that it exits with 2, whatever the outline is.
 
-### When the lengths don't quite agree
-Five lengths fix a flat outline, so six seldom agree exactly. None of them is adjusted or preferred.
-Each edge keeps its own measured length, and the other five decide how it's divided: they make the
-triangles at the two corners across from it, and the mapping only needs the ratio of those two areas.
-So the top edge is divided by the triangles at the bottom corners, as they were measured, and likewise
-for the other three. Every edge runs from 0 to just what your tape said, rounded.
+## Slips that can pass the checks
+A bound only holds if your measurements are within the tolerance, the wall is flat and its outline is
+convex. It doesn't cover the error of your own tape as you chalk the mark.
 
-## Warnings
-Two kinds of slip that pass the checks can get a warning. Each warning is one line on standard error,
-after the whole table or list. It only comes with exit code 0, and doesn't change that code, even if it
-can't be written.
+**Getting marks or a list doesn't vouch for your measurements, even if there's no warning.** Each of these
+slips can pass without one, and the bounds don't cover any of them.
+
+- **A mistyped or misread corner just makes another wall.** Type 4210 for 4120 in the example above, and a
+  mark moves by 67.5 mm, with a bound of 6.5. So tape the four edges, and compare them with the full
+  lengths that `--edges` lists, in the last line of its columns and of its rows. With that slip, the top is
+  listed as 4172.0, and tapes as 4082.
+- **Swapped corner names can mirror or turn the mural.** Only some swaps get a warning, so check each
+  corner's name.
+- **A misread length can still agree with the others.** Tape a long wall's short sides twice, since the
+  diagonals hardly depend on them. On a wall of 20 by 2 m, at a tolerance of 5 mm, a side that's read as
+  2100 is accepted, with a warning.
+- **Two swapped lengths can still agree with the others,** so check each length's name too.
+- **A wall that isn't flat can still get marks or a list.**
+
+### Warnings
+Two of those slips can get a warning. Each warning is one line on standard error, after the whole table or
+list. It only comes with exit code 0, and doesn't change that code, even if it can't be written.
 
     mural: tape --left twice: the other lengths hardly check it
 
@@ -125,9 +138,6 @@ falling. At a tolerance of 0, none does.
 As measured, the top-left's x is greater than the top-right's, and the bottom-left's is greater than the
 bottom-right's. If your x runs leftward, that's as it should be. Otherwise check the corners' names. It
 comes with or without `--edges`.
-
-**Getting no warning doesn't vouch for your measurements.** A mistyped corner, a misread length, two
-swapped lengths or a wall that isn't flat can all pass without one.
 
 ## Refused outlines
 Corners get an explanation and no marks or list if their outline crosses itself, caves inward or is
@@ -143,7 +153,19 @@ Lengths get an explanation and no list if they fail one of these, in this order:
 3. Some flat, convex outline has to have all six lengths within the tolerance, ends included. Otherwise
    they "disagree": one was misread, or the wall isn't flat, or the outline caves inward or crosses itself.
 
-## How the bound is found
+## Exit codes
+The command exits with 0 once it has printed the whole table or list. It exits with 1 if the outline is
+refused, 2 for a wrong option, and 3 if the output couldn't be written. If a pipe's reader stops early, as
+`head` does, it ends quietly with 141.
+
+## When the lengths don't quite agree
+Five lengths fix a flat outline, so six seldom agree exactly. None of them is adjusted or preferred.
+Each edge keeps its own measured length, and the other five decide how it's divided: they make the
+triangles at the two corners across from it, and the mapping only needs the ratio of those two areas.
+So the top edge is divided by the triangles at the bottom corners, as they were measured, and likewise
+for the other three. Every edge runs from 0 to just what your tape said, rounded.
+
+## How the bounds are found
 As one coordinate of one corner changes, a mark slides one way along a straight line. So the worst
 case is always one of the 256 extremes. The program maps each crossing through all of them, in exact
 integers, and rounds the largest distance up. That takes about a second for 10,000 marks.
@@ -158,15 +180,12 @@ takes it as the whole area less the opposite triangle, and uses whichever limits
 
 ## What's proved and what's tested
 The proofs run from the options, once they've been read as numbers, to what's printed and the exit code.
-
-They take the wall to be flat, and a bound only holds if your measurements are within the tolerance.
-Getting marks or a list doesn't show that either is so. A mistyped corner, a misread length, two swapped
-lengths or a wall that isn't flat can all pass the checks.
+They take the wall to be flat, and can't rule out the [slips above](#slips-that-can-pass-the-checks).
 
 They cover true corners whose x and y are fractions, however fine. That leaves out irrational ones, such
 as the square root of 2.
 
-Proved, for the table of marks:
+These are proved for the table of marks:
 - **The bound holds.** If the true corners are within the tolerance, the true mark is within the bound,
   rounding included.
 - **The bound is tight.** One that was 0.1 mm smaller wouldn't hold.
@@ -177,7 +196,7 @@ Proved, for the table of marks:
   and bound, and then the largest bound. The grid's lines are at each multiple of the spacing and on the
   far edge.
 
-Proved, for the edge list, with or without `--from-bottom`:
+These are proved for the edge list, with or without `--from-bottom`:
 - **The bound holds.** If the true corners, or the six lengths of a true outline that's convex, are within
   the tolerance, each true distance is within its bound, rounding included.
 - **The distances from corners are right.** Each is where the same mapping puts it, rounded as a mark is.
@@ -191,7 +210,7 @@ Proved, for the edge list, with or without `--from-bottom`:
   then the largest bound. `--from-bottom` lists the rows from the last to the first, and leaves the
   columns as they are.
 
-Proved, for [refusals](#refused-outlines) and exit codes:
+These are proved for [refusals](#refused-outlines) and exit codes:
 - **The right corners are refused.** They're accepted exactly when their outline and its 256 extremes pass
   the checks. Then no outline within the tolerance crosses itself, caves inward or has three corners in
   line.
@@ -207,26 +226,25 @@ Proved, for [refusals](#refused-outlines) and exit codes:
   and nothing after reading the options crashes or quits early. That doesn't cover running out of memory
   or stack, or the system crashing or hanging as it writes.
 
-Proved, for [warnings](#warnings):
+These are proved for [warnings](#warnings):
 - **You get a warning exactly when its rule calls for one,** and the exit code is 0.
 - **Warnings come last.** None of the table or the list is written after one.
 
-Only tested:
-- That lengths which no flat, convex outline fits never get a list. src/hinge.stet says why that check is
-  exact.
-- That lengths are accepted, and their bounds hold, when only an outline with irrational corners fits
-  them. That can happen at a tolerance of 0.
-- How small the edge list's bounds are, and that at a tolerance of 0 they're 0.0 for an exact distance
-  and otherwise 0.1.
-- Reading the options: which text becomes which number, and what else is refused with exit code 2.
-- Which message a refusal gives, which corner or option it names, and its wording.
-- The warnings' wording, that each is given once and in order, and that the exit code is still 0 if
-  standard error is closed or full.
-- What the help says, and that all of it is printed.
-- That the columns line up. A bound of 1000 mm or more may stick out in the table, or after the edge
-  list's first 1,000 columns or rows.
-- That laying out and printing the table or the list comes to an end.
-- That a closed pipe gives 141, and other lost output gives 3 and a message.
+These are only tested:
+- Lengths that no flat, convex outline fits never get a list. src/hinge.stet says why that check is exact.
+- Lengths are accepted, and their bounds hold, when only an outline with irrational corners fits them. That
+  can happen at a tolerance of 0.
+- The edge list's bounds are reasonably small. At a tolerance of 0, they're 0.0 for an exact distance and
+  otherwise 0.1.
+- Each option's text becomes the right number, and any other wrong option is refused with exit code 2.
+- A refusal gives the right message, in the right words, and names the right corner or option.
+- Each warning is worded as above, and is given once and in order. The exit code is still 0 if standard
+  error is closed or full.
+- The help describes the options, and all of it is printed.
+- The columns line up. A bound of 1000 mm or more may stick out to the right in the table, or after the
+  first 1,000 columns or rows of the edge list.
+- Laying out and printing the table or the list comes to an end.
+- A closed pipe gives 141, and other lost output gives 3 and a message.
 
 The tests also run the whole command on drawn jobs, with up to six decimal places in each number. They
 check every line of the table and the list, from the top and from the bottom, and compare the marks,
