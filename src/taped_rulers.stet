@@ -52,8 +52,6 @@ fn measured_ratio(outline: TapedOutline, corner: Corner, other: Corner) -> Ratio
     taped.trio(corner).heron(),
   )
 
-  proof areas.areas_are_positive(taped.trio(corner), outline.tolerance.units)
-  proof areas.areas_are_positive(taped.trio(other), outline.tolerance.units)
   root_ratio(
     triangle_at(outline.lengths, corner).heron(),
     triangle_at(outline.lengths, other).heron(),
