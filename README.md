@@ -16,6 +16,8 @@ You can measure the wall in either of two ways.
   check each other.
 
 If you have corners but would rather snap lines, add `--edges` to get the edge list in place of the table.
+With lengths, that option changes nothing.
+
 Give all four corners or all six lengths, and not some of each. Either way, read about the
 [slips that can pass the checks](#slips-that-can-pass-the-checks) before you chalk.
 
@@ -110,7 +112,7 @@ convex. It doesn't cover the error of your own tape as you chalk the mark.
 **Getting marks or a list doesn't vouch for your measurements, even if there's no warning.** Each of these
 slips can pass without one, and the bounds don't cover any of them.
 
-- **A mistyped or misread corner just makes another wall.** Type 4210 for 4120 in the example above, and a
+- **A mistyped or misread corner just makes another wall.** Type 4210 for 4120 in the first example, and a
   mark moves by 67.5 mm, with a bound of 6.5. So tape the four edges, and compare them with the full
   lengths that `--edges` lists, in the last line of its columns and of its rows. With that slip, the top is
   listed as 4172.0, and tapes as 4082.
